@@ -1,0 +1,32 @@
+// Tests of the whole server, on a simulated network, disk and clock.
+import server/access_test { Customer }
+import server/request_search
+import server/scenarios { kill, start }
+import ./scenes { open_studio, sign_up }
+
+fn with_server(scenario: fn()) { scenarios.run(main, scenario) }
+
+test "a coach has one studio, which survives a crash" with scenarios {
+  with_server(() => {
+    studio = open_studio("cora")
+    kill()
+    start([])
+    expect studio.coach.post("/studios", `{"name":"Another"}`).text_at("error") == "has_studio"
+    expect sign_up("dan").post("/studios", `{"name":" "}`).status() == 400
+  })
+}
+
+// The next tests find each route by themselves, and copy the requests that are sent here.
+fn set_up_customer(name: Str) -> Customer {
+  studio = open_studio(name)
+  Customer { people: [studio.coach] }
+}
+
+test "each route keeps studios apart" with scenarios {
+  set_time_limit(5m)
+  access_test.run(with_server, set_up_customer)
+}
+
+test "no sequence of requests breaks a rule" (seed: request_search.Seed) with scenarios {
+  request_search.run(with_server, seed, set_up_customer)
+}
