@@ -1,0 +1,131 @@
+// Reads a transcription such as "ʔɪç ˈliː.bə dɪç" into words, syllables and sounds.
+import unicode
+import ./chart
+
+// One sound: a letter, a second one if a tie bar joins them, and the marks that modify them.
+// The marks are sorted, so that the order in which they were typed doesn't matter.
+pub data Sound { letter: Char, tied_to: Char? = none, marks: List<Char> = [] }
+
+pub type Stress = primary | secondary | unstressed
+pub data Syllable { stress: Stress = :unstressed, sounds: List<Sound> = [] }
+pub data Word { syllables: List<Syllable>, is_linked_to_next: Bool = false }
+
+pub type Invalid = unknown_symbol(Char) | stray_mark | empty_syllable | undivided_syllables
+
+const tie_bar: Char = '\u{361}'
+const syllabic_marks: [Char; 2] = ['\u{329}', '\u{30d}']
+const non_syllabic_marks: [Char; 2] = ['\u{32f}', '\u{311}']
+
+// Other ways in which people type a symbol. The first puts back the ç that NFD takes apart.
+const respellings: List<(Text, Text)> = [
+  ("c\u{327}", "ç"),
+  ("g", "ɡ"),
+  ("ε", "ɛ"),
+  ("ǝ", "ə"),
+  (":", "ː"),
+  ("'", "ˈ"),
+  ("\u{35c}", "\u{361}"),
+  ("ʦ", "t͡s"),
+  ("ʣ", "d͡z"),
+  ("ʧ", "t͡ʃ"),
+  ("ʤ", "d͡ʒ"),
+]
+
+pub fn parse(transcription: Str) -> List<Word> {
+  var text = unicode.nfd(transcription)
+  for (typed, standard) in respellings {
+    if text.contains(typed) { text = text.replace(typed, standard) }
+  }
+
+  var words = List<Word>()
+  for phrase in text.split_text("‿") {
+    if not words.is_empty() { words[words.size - 1].is_linked_to_next = true }
+    spellings = unicode.words(phrase)
+    if spellings.is_empty() { fail Invalid.empty_syllable }
+    for spelling in spellings { words.push(Word { syllables: parse_syllables(spelling) }) }
+  }
+
+  words
+}
+
+fn parse_syllables(word: Str) -> List<Syllable> {
+  var syllables = List<Syllable>()
+  for dotted in word.split('.') {
+    // A stress mark begins a syllable, with or without a dot before it.
+    var rest = dotted
+    loop {
+      (stress, unmarked) = split_stress(rest)
+      (spelling, after) = unicode.split_prefix_where(unmarked, char => char is not 'ˈ' | 'ˌ')
+      syllables.push(Syllable { stress, sounds: parse_sounds(spelling) })
+      if after.is_empty() { break }
+      rest = after
+    }
+  }
+
+  syllables
+}
+
+fn split_stress(text: Str) -> (Stress, Str) {
+  if text.strip_prefix("ˈ") is some(rest) { return (:primary, rest) }
+  if text.strip_prefix("ˌ") is some(rest) { return (:secondary, rest) }
+  (:unstressed, text)
+}
+
+fn parse_sounds(syllable: Str) -> List<Sound> {
+  var sounds = List<Sound>(), is_tying = false
+  for char in syllable.chars {
+    is_letter = chart.letter(char) is not none
+    if not is_letter and not is_mark(char) { fail Invalid.unknown_symbol(char) }
+    if is_letter and not is_tying {
+      sounds.push(Sound { letter: char })
+      continue
+    }
+
+    if sounds.is_empty() { fail Invalid.stray_mark }
+    edit sound = sounds[sounds.size - 1]
+    if is_letter {
+      sound.tied_to = char
+      is_tying = false
+    } else if char == tie_bar {
+      if is_tying or sound.tied_to is not none { fail Invalid.stray_mark }
+      is_tying = true
+    } else {
+      sound.marks.insert(sound.marks.partition_point(mark => mark < char), char)
+    }
+  }
+
+  if is_tying { fail Invalid.stray_mark }
+  if sounds.is_empty() { fail Invalid.empty_syllable }
+  if has_two_peaks(sounds) { fail Invalid.undivided_syllables }
+  sounds
+}
+
+// Combining diacritics, and modifier letters such as ʰ, ʲ and ː.
+fn is_mark(char: Char) -> Bool {
+  char is '\u{2b0}'..='\u{36f}' | '\u{1d2c}'..='\u{1d61}' | '\u{1d9b}'..='\u{1dff}' | 'ⁿ'
+}
+
+// A consonant between two vowels means that a dot was forgotten, which would misplace notes.
+fn has_two_peaks(sounds: [Sound]) -> Bool {
+  first = sounds.find_where(sound => sound.is_syllabic()) else return false
+  last = sounds.find_last_where(sound => sound.is_syllabic()) else return false
+  sounds[first..last].any(sound => not sound.is_vowel())
+}
+
+pub fn Sound.is_vowel(self) -> Bool { chart.letter(@letter) is some(:vowel(_, _)) }
+
+// Whether a syllable can be sung on this sound. In a tied diphthong, only one half is a glide.
+pub fn Sound.is_syllabic(self) -> Bool {
+  if not @is_vowel() { return @marks.any(mark => syllabic_marks.has(mark)) }
+  @tied_to is not none or not @marks.any(mark => non_syllabic_marks.has(mark))
+}
+
+pub Sound is Shown {
+  fn text(self) -> Text {
+    var symbol = if @tied_to is some(second) { "{@letter}{tie_bar}{second}" } else { "{@letter}" }
+
+    // Diacritics take no room, and have to come first to stay on the letter.
+    for mark in @marks.sorted_by(mark => unicode.char_width(mark)) { symbol.push_char(mark) }
+    symbol
+  }
+}
