@@ -1,0 +1,60 @@
+// Describes a sound, counting words and sounds from 1.
+fn at(transcription: Str, word: Int, sound: Int) -> Description {
+  describe_word(ipa.parse(transcription), word - 1)[sound - 1]
+}
+
+fn class_of(symbol: Str) -> SoundClass { at(symbol, 1, 1).sound }
+
+test "a sound is described with its neighbors, its stress and its position" {
+  b = at("ʔɪç ˈliː.bə", 2, 3)
+  expect b.preceded_by.symbol == "iː" and b.sound.symbol == "b" and b.followed_by.symbol == "ə"
+  expect b.stress == :unstressed and b.is_stressed == false
+  expect b.starts_syllable == true and b.ends_syllable == false
+  expect b.starts_word == false and b.ends_word == false
+  expect at("ˌliː.bə", 1, 2).is_stressed == true and at("ˌliː.bə", 1, 2).ends_syllable == true
+}
+
+test "a syllable has an onset, a nucleus and a coda" {
+  parts = describe_word(ipa.parse("ʃtaɪ̯n.bn̩t"), 0).filter_map(sound => sound.syllable_part)
+  expect parts == [:onset, :onset, :nucleus, :nucleus, :coda, :onset, :nucleus, :coda]
+}
+
+test "surroundings stop at a word's edge, unless the words are linked" {
+  expect at("lez a.mi", 1, 3).followed_by == edge and at("lez a.mi", 2, 1).preceded_by == edge
+  expect at("lez‿a.mi", 1, 3).followed_by.symbol == "a" and at("lez‿a.mi", 1, 3).ends_word == true
+  expect at("lez‿a.mi", 2, 1).preceded_by.symbol == "z" and at("lez‿a.mi", 2, 1).starts_word == true
+}
+
+test "letters and marks give a sound its qualities" {
+  expect class_of("øː") is SoundClass {
+    height: some(:mid),
+    backness: some(:front),
+    is_rounded: some(true),
+    is_tense: some(true),
+    is_long: some(true),
+    is_nasal: some(false),
+    ..,
+  }
+
+  expect class_of("t͡ʃ").manner == :affricate and class_of("k͡p").manner == :plosive
+  expect class_of(each("d", "t̬", "a")).is_voiced == true
+  expect class_of(each("t", "d̥")).is_voiced == false
+  expect class_of("t̪").articulation == :dental and class_of("t̪").letter == "t"
+  expect class_of("tʲ").is_palatalized == true and class_of("tʰ").is_aspirated == true
+  expect class_of("ɔ̃").is_nasal == true and class_of("ʁ").is_rhotic == true
+  expect class_of("a͡ɪ̯").is_diphthong == true and class_of("a͡ɪ̯").is_syllabic == true
+}
+
+test "Tod and Lob have in common a final voiceless plosive after oː" {
+  found = descriptions.narrowest([at("toːt", 1, 3), at("loːp", 1, 3)])
+  expect found.sound.symbol is none and found.sound.manner == :plosive
+  expect found.fits(at("t͡soːk", 1, 3))
+  expect not found.fits(at(each("loːs", "loːb", "liːt", "loːpt", "ˈloːp"), 1, 3))
+}
+
+test "another example widens the description" {
+  examples = [at("ʔɪç", 1, 3), at("pɛç", 1, 3)]
+  expect not descriptions.narrowest(examples[..1]).fits(at("ʔɛç", 1, 3))
+  expect descriptions.narrowest(examples).fits(at("ʔɛç", 1, 3))
+  expect not descriptions.narrowest(examples).fits(at("dʊç", 1, 3))
+}
