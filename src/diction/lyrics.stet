@@ -1,0 +1,82 @@
+// A piece's lyrics, and the places in them where a note can appear.
+import bytes { Bytes }
+import json { Json }
+import unicode
+import ./descriptions { Description }
+import ./ipa
+import ./surroundings
+
+// A tag such as "de" or "la-va". It has to be in lower case, so that it has one spelling.
+pub type Language = Text where is_language_tag(it), "must be a lower-case tag, such as de or la-va"
+
+fn is_language_tag(tag: Str) -> Bool {
+  (primary, _) = tag.cut('-')
+  tag.size <= 35
+    and 2 <= primary.size <= 3
+    and primary.bytes.all(byte => byte is 'a'..='z')
+    and tag.bytes.all(byte => byte is 'a'..='z' | '0'..='9' | '-')
+    and not tag.contains("--")
+    and not tag.ends_with("-")
+}
+
+// Lines, words and sounds are counted from 1, as singers count them.
+pub type Ordinal = Int where it >= 1
+pub data Spot is Json { piece: Text, line: Ordinal, word: Ordinal, sound: Ordinal }
+
+// A spot, with what is sung there.
+pub data Place { spot: Spot, language: Text, word: Text, description: Description }
+
+// A line is kept as the coach typed it, which takes much less room than its sounds do.
+pub type Line { pub readonly text: Text, pub readonly ipa: Text }
+pub Line is Bytes
+
+pub data WordCountsDiffer { written: Int, transcribed: Int }
+
+pub fn Line.new(text: Str, transcription: Str) -> Line {
+  (written, transcribed) = (written_words(text).size, ipa.parse(transcription).size)
+  if written != transcribed { fail WordCountsDiffer { written, transcribed } }
+  Line { text, ipa: transcription }
+}
+
+// Punctuation isn't part of a word, and isn't a word when it stands alone, as it does in French.
+fn written_words(text: Str) -> List<Str> {
+  unicode.words(text)
+    .map(word => unicode.trim_where(word, unicode.is_punctuation_or_symbol))
+    .filter(word => not word.is_empty())
+}
+
+fn Line.words(self) -> List<ipa.Word> {
+  ipa.parse(@ipa) catch _ { panic("a line was checked when it was made") }
+}
+
+pub fn Line.sound_count(self) -> Int {
+  @words().sum(word => word.syllables.sum(syllable => syllable.sounds.size))
+}
+
+pub data Lyrics { language: Language, lines: List<Line> }
+
+// Returns a place for each sound of a line, in the order that they're sung.
+pub fn Lyrics.places(self, piece: Str, line: Ordinal) -> List<Place> {
+  require line <= @lines.size
+  claim every place in result {
+    place.language == @language and place.spot.piece == piece and place.spot.line == line
+  }
+
+  words = @lines[line - 1].words()
+  var places = List<Place>()
+  for word_index, word in written_words(@lines[line - 1].text) {
+    for sound_index, description in take surroundings.describe_word(words, word_index) {
+      spot = Spot { piece, line, word: word_index + 1, sound: sound_index + 1 }
+      places.push(Place { spot, language: @language, word, description })
+    }
+  }
+
+  places
+}
+
+pub fn Lyrics.place_at(self, spot: Spot) -> Place? {
+  claim if result is some(place) { place.spot == spot and place.language == @language }
+
+  if spot.line > @lines.size { return none }
+  @places(spot.piece, spot.line).first_where(place => place.spot == spot)
+}

@@ -1,0 +1,29 @@
+fn sample() -> Lyrics {
+  lines: List<Line> = [Line("Ah !", "a"), Line("« Les amis, » l'été", "lez‿a.mi le.te")]
+  Lyrics { language: "fr", lines }
+}
+
+test "each sound of a line is a place in its written word" {
+  places = sample().places("p", 2)
+  expect places.map(place => "{place.word} {place.spot.word}.{place.spot.sound}").join(", ")
+    == "Les 1.1, Les 1.2, Les 1.3, amis 2.1, amis 2.2, amis 2.3, "
+      + "l'été 3.1, l'été 3.2, l'été 3.3, l'été 3.4"
+  expect sample().lines[1].sound_count() == 10
+}
+
+test "a spot is found only if the lyrics have it" {
+  spot = Spot { piece: "p", line: 2, word: 2, sound: 3 }
+  expect sample().place_at(spot)?.description.sound.symbol == "i"
+  outside = each(Spot { ..spot, line: 3 }, Spot { ..spot, word: 4 }, Spot { ..spot, sound: 4 })
+  expect sample().place_at(outside) is none
+}
+
+test "a line needs a transcription for each word" {
+  expect Line("Ich liebe", "ʔɪç") fails WordCountsDiffer { written: 2, transcribed: 1 }
+  expect Line("…", "ʔɪç") fails WordCountsDiffer { written: 0, transcribed: 1 }
+}
+
+test "a language is a lower-case tag" {
+  expect is_language_tag(each("de", "nap", "la-va", "es-419"))
+  expect not is_language_tag(each("", "DE", "german", "de-", "de--at", "de-AT", "de ", "12"))
+}
