@@ -2,9 +2,7 @@
 import server/access_test { Customer }
 import server/request_search
 import server/scenarios { kill, start }
-import ./scenes { open_studio, sign_up }
-
-fn with_server(scenario: fn()) { scenarios.run(main, scenario) }
+import ./scenes { open_studio, sign_up, with_server }
 
 test "a coach has one studio, which survives a crash" with scenarios {
   with_server(() => {
@@ -19,12 +17,21 @@ test "a coach has one studio, which survives a crash" with scenarios {
 // The next tests find each route by themselves, and copy the requests that are sent here.
 fn set_up_customer(name: Str) -> Customer {
   studio = open_studio(name)
-  Customer { people: [studio.coach] }
+  (student, leaver) = (studio.enroll("{name}-student"), studio.enroll("{name}-leaver"))
+  Customer {
+    people: [studio.coach, student.client],
+    refused: [(student.client, "POST DELETE /studios/:studio/invitations")],
+    leavers: [(leaver.client, studio.coach.new_request("DELETE", leaver.path, ""))],
+  }
 }
 
 test "each route keeps studios apart" with scenarios {
   set_time_limit(5m)
-  access_test.run(with_server, set_up_customer)
+
+  // An invitation is meant to work for whoever holds its code.
+  access_test.run(with_server, set_up_customer, [
+    :shared_input("POST /studios/:studio/students", "code"),
+  ])
 }
 
 test "no sequence of requests breaks a rule" (seed: request_search.Seed) with scenarios {

@@ -1,6 +1,9 @@
 // Steps that the tests of the server share.
 import json
-import server/scenarios { TestClient, anonymous, as_user }
+import server/scenarios { Reply, TestClient, anonymous, as_user }
+import ./main
+
+pub fn with_server(scene: fn()) { scenarios.run(main.main, scene) }
 
 pub fn sign_up(name: Str) -> TestClient {
   as_user(name).with_login(anonymous().post("/join", "name={name}&password={name}+password", :form))
@@ -17,4 +20,20 @@ pub fn open_studio(name: Str) -> Studio {
   coach = sign_up(name)
   id = coach.post("/studios", json.object().put("name", "{name}'s studio").finish()).text_at("id")
   Studio { coach, path: "/studios/{id}" }
+}
+
+pub fn Studio.get(self, path: Str) -> Reply { @coach.get("{@path}{path}") }
+pub fn Studio.post(self, path: Str, body: Str) -> Reply { @coach.post("{@path}{path}", body) }
+
+// Returns the body that a student sends to enroll.
+pub fn Studio.invite(self) -> Text {
+  json.object().put("code", @post("/invitations", "").text_at("code")).finish()
+}
+
+pub data Student { client: TestClient, path: Text }
+
+pub fn Studio.enroll(self, name: Str) -> Student {
+  client = sign_up(name)
+  id = client.post("{@path}/students", @invite()).text_at("id")
+  Student { client, path: "{@path}/students/{id}" }
 }

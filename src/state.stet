@@ -14,24 +14,92 @@ fn is_written(text: Str, max_chars: Int) -> Bool {
 
 pub data Studio { name: Title }
 
-pub type State { pub studios: store.Table<Text, Private<Studio>> = store.Table() }
+pub data Student { name: Text }
+
+// A studio's id, and the id of something in it.
+pub type InStudio = (Text, Text)
+
+pub data StudentIndexes { member: store.Index<Text> }
+
+pub StudentIndexes is store.Indexes<InStudio, Private<Student>> {
+  fn add_keys(edit self, key: InStudio, _student: Private<Student>) { @member.add(key.1) }
+}
+
+pub type State {
+  pub studios: store.Table<Text, Private<Studio>> = store.Table(),
+  // When each invitation expires, by its studio and the hash of its code.
+  pub invitations: store.Table<(Text, [u8; 32]), Moment> = store.Table(),
+  pub students: store.Table<InStudio, Private<Student>, store.InMemory, StudentIndexes> =
+    store.Table(),
+}
+
 pub State is store.Tables
 
 pub const database = saved_state.Database<State>.new()
 
-// Deletes a removed member's studio. The library calls it as that member.
-pub fn State.remove_member(edit self, edit tx: Tx, _member_id: Str) {
-  State { studios: _ } = self  // A new table won't compile until it's listed here.
-  @studios.remove(tx.user_id)
+pub fn State.remove_student(edit self, studio: Str, student: Str) {
+  @students.remove((studio, student))
+}
+
+// Deletes some of a closed account's data, and returns whether there may be more.
+pub fn State.remove_member_batch(edit self, edit tx: Tx, _member_id: Str) -> Bool {
+  // A new table won't compile until it's listed here.
+  State { studios: _, invitations: _, students: _ } = self
+
+  member = tx.user_id
+  if @students.all_with_key(it => it.member, member).limit(1).keys() is [(studio, _)] {
+    @remove_student(studio, member)
+    return true
+  }
+
+  @studios.remove(member)
+  _ = @invitations.remove_range(:under(member))
+  _ = @students.remove_range(:under(member))
+  false
 }
 
 pub State is saved_state.Stored {
   keeps_members = true
 
   fn rules(before: State, after: State, edit tx: Tx) {
-    State { studios } = after  // A new table won't compile until it's listed here.
+    // A new table won't compile until it's listed here.
+    State { studios, invitations, students } = after
+    user = copy tx.user_id
 
-    only_coach = studios.all_changes(before.studios, (id, _, _) => id == tx.user_id)
+    only_coach = studios.all_changes(before.studios, (studio, _, _) => studio == user)
     tx.guard_rule("only its coach changes a studio", only_coach)
+
+    coach_invites = invitations.all_changes(before.invitations, ((studio, _), _, new) => {
+      new is none or studio == user
+    })
+
+    tx.guard_rule("only the coach invites", coach_invites)
+
+    coach_or_self = students.all_changes(before.students, ((studio, student), old_row, _) => {
+      used_invitation = invitations.count_under(studio) < before.invitations.count_under(studio)
+      if old_row is none {
+        student == user and used_invitation
+      } else {
+        student == user or studio == user
+      }
+    })
+
+    tx.guard_rule(
+      "a student enrolls by invitation, and is changed by them or the coach",
+      coach_or_self,
+    )
+    guard_quotas(before, after, edit tx)
   }
+}
+
+// Requests may break these rules, and then get 409 with the message.
+fn guard_quotas(before: State, after: State, edit tx: Tx) {
+  few_invitations = after.invitations.count_under(tx.user_id) <= 200
+  tx.guard_rule("invitations", few_invitations, message: "A studio can have 200 open invitations.")
+
+  few_students = after.students.all_changes(before.students, ((studio, _), _, _) => {
+    after.students.count_under(studio) <= 200
+  })
+
+  tx.guard_rule("students", few_students, message: "A studio can have 200 students.")
 }

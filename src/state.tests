@@ -4,7 +4,17 @@
 fn sample_state() -> State {
   var state = State {}
   state.studios.put("cora", Private("cora", Studio { name: "Cora's studio" }))
+  invite(edit state, 0)
+  enroll(edit state, "sam")
   state
+}
+
+fn invite(edit state: State, code: u8) {
+  state.invitations.put(("cora", [code; 32]), Moment.epoch())
+}
+
+fn enroll(edit state: State, name: Str) {
+  state.students.put(("cora", name), Private("cora", Student { name }))
 }
 
 // Returns whether the rules let `user_id` make this edit to the sample state.
@@ -20,3 +30,35 @@ test "only its coach changes a studio" {
   user = each("cora", "sam")
   expect is_allowed(user, state => state.studios.remove("cora")) == (user == "cora")
 }
+
+test "only the coach invites" {
+  user = each("cora", "sam")
+  expect is_allowed(user, state => invite(edit state, 1)) == (user == "cora")
+}
+
+test "a student enrolls themselves, and uses up an invitation" {
+  user = each("cora", "sam", "tia")
+  expect not is_allowed(user, state => enroll(edit state, "tia"))
+  expect (user == "tia") == is_allowed(user, state => {
+    state.invitations.remove(("cora", [0; 32]))
+    enroll(edit state, "tia")
+  })
+}
+
+test "only a student and their coach change that student" {
+  user = each("cora", "sam", "tia")
+  expect is_allowed(user, state => state.remove_student("cora", "sam")) == (user != "tia")
+}
+
+// Expects the quotas to allow `quota` rows, counting the sample state's one, and no more.
+fn expect_quota(quota: Int, add_row: fn(edit State, Int)) {
+  before = sample_state()
+  total = each(quota, quota + 1)
+  var after = copy before, tx = saved_state.fake_tx("cora", Moment.epoch())
+  for number in 1..total { add_row(edit after, number) }
+  guard_quotas(before, after, edit tx)
+  expect (tx.broken_rule is none) == (total == quota)
+}
+
+test "invitations are limited" { expect_quota(200, (state, n) => invite(edit state, u8(n))) }
+test "students are limited" { expect_quota(200, (state, n) => enroll(edit state, "{n}")) }

@@ -15,11 +15,13 @@ pub fn add_routes(edit router: http.Router<Text>) {
     group.write("DELETE /me", leave)
   })
 
-  members.on_removed(edit router, database, State.remove_member)
+  // A studio can have too many rows to delete in one change.
+  database.background(edit router, operator => {
+    members.clean_up_removed(operator, database, State.remove_member_batch)
+  })
 }
 
-// server/members limits these two itself. Give any other route that lets anyone write a rate limit
-// (`stet doc http.Limit`).
+// server/members limits these two itself.
 fn join(_: Anyone<NoLimit>, request: Request) -> Response {
   members.sign_up_by_name(request, database)
 }

@@ -4,9 +4,14 @@ import json { Json }
 import server/http { Request, Response, SignedIn }
 import server/private_rows { Private }
 import server/verbs { Verbs }
-import /src/state { database, Studio, Title }
+import /src/access
+import /src/state { database, State, Studio, Title }
+import ./paging { Page, Wanted }
 
-pub fn add_routes(edit router: http.Router<Text>) { router.write("POST /studios", create) }
+pub fn add_routes(edit router: http.Router<Text>) {
+  router.write("POST /studios", create)
+  router.read("GET /studios", list)
+}
 
 data NewStudio is Json { name: Title }
 data StudioView is Json { id: Text, name: Text }
@@ -21,4 +26,22 @@ fn create(caller: SignedIn<Text>, request: Request, new: NewStudio) -> Response 
     state.studios.insert(id, Private(id, Studio { name: new.name }))
     http.json_of(201, StudioView { id, name: new.name })
   })
+}
+
+data MyStudios { coaching: StudioView?, studying: Page<StudioView> }
+MyStudios is Json { writes_null = true }
+
+fn list(caller: SignedIn<Text>, request: Request, wanted: Wanted) -> MyStudios {
+  database.read(request, state => {
+    enrollments = state.students.all_with_key(it => it.member, caller.id)
+    page = enrollments.page(wanted.from, wanted.limit, ((id, _), _) => view(state, caller, id))
+    MyStudios {
+      coaching: if state.studios.has(caller.id) { view(state, caller, caller.id) } else { none },
+      studying: paging.reply(page),
+    }
+  })
+}
+
+fn view(state: State, caller: SignedIn<Text>, id: Str) -> StudioView {
+  StudioView { id, name: access.viewer_for(state, caller, id).studio(state).name }
 }

@@ -1,0 +1,51 @@
+// Who may do what. Handlers look inside rows only through these functions.
+import error
+import server/http { SignedIn }
+import server/private_rows { Private, Reader }
+import ./state { State, Student, Studio }
+
+// The coach of a studio, or one of her students.
+pub check Viewer { reader: Reader, id: Text }
+
+// To anyone else, the studio doesn't exist.
+pub fn viewer_for(state: State, caller: SignedIn<Text>, studio: Str) -> Viewer {
+  claim if succeeds { result.id == caller.id and result.reader.owner == studio }
+  claim if succeeds {
+    caller.id == studio or state.students.has((studio, caller.id))
+  }
+
+  belongs = caller.id == studio or state.students.has((studio, caller.id))
+  if not belongs or not state.studios.has(studio) { fail error.not_found() }
+  Viewer { reader: private_rows.read_as(studio), id: caller.id }
+}
+
+pub fn coach_for(state: State, caller: SignedIn<Text>, studio: Str) -> Viewer {
+  claim if succeeds { caller.id == studio }
+
+  viewer = viewer_for(state, caller, studio)
+  if not viewer.is_coach() {
+    fail error.forbidden("only the coach may do that", code: "not_coach")
+  }
+
+  viewer
+}
+
+fn Viewer.is_coach(self) -> Bool { @id == @reader.owner }
+
+fn Viewer.may_see_student(self, student: Str) -> Bool { @is_coach() or @id == student }
+
+pub fn Viewer.key(self, id: Str) -> (Text, Text) { (@reader.owner, id) }
+
+fn Viewer.open<T: Copy>(self, stored: Private<T>?) -> T {
+  error.found(stored).read(@reader) else panic("a row is stored under its own studio")
+}
+
+pub fn Viewer.studio(self, state: State) -> Studio { @open(state.studios.get(@reader.owner)) }
+
+// To a student, the other students don't exist.
+pub fn Viewer.student(self, state: State, id: Str) -> Student {
+  claim if succeeds { @id == id or @id == @reader.owner }
+
+  if not @may_see_student(id) { fail error.not_found() }
+  @open(state.students.get(@key(id)))
+}
