@@ -12,6 +12,8 @@ import server/private_rows
 import server/saved_state
 import ./access
 import ./routes/accounts
+import ./routes/pieces
+import ./routes/refusals
 import ./routes/students
 import ./routes/studios
 import ./state { database }
@@ -23,6 +25,7 @@ fn add_routes(edit router: http.Router<Text>) {
   accounts.add_routes(edit router)
   studios.add_routes(edit router)
   students.add_routes(edit router)
+  pieces.add_routes(edit router)
   router.health("/healthz", () => true)
 }
 
@@ -36,7 +39,7 @@ pub fn main() {
   host = settings.host("HOST") else "127.0.0.1"
   port = settings.port("PORT") else 8080
 
-  http_config = http.Config { max_body: 65_536 }
+  http_config = http.Config { max_body: 131_072 }
 
   // Check the settings first, since opening the data may upgrade it, and that can't be undone.
   http_config.validate(host)
@@ -47,7 +50,7 @@ pub fn main() {
         port,
         http_config,
         sign_in,
-        http.coded_errors,
+        refusals.respond,
         add_routes,
         store: database.upkeep(),
       )

@@ -2,7 +2,7 @@
 import server/access_test { Customer }
 import server/request_search
 import server/scenarios { kill, start }
-import ./scenes { open_studio, sign_up, with_server }
+import ./scenes { open_studio, piece_json, sign_up, with_server }
 
 test "a coach has one studio, which survives a crash" with scenarios {
   with_server(() => {
@@ -18,9 +18,15 @@ test "a coach has one studio, which survives a crash" with scenarios {
 fn set_up_customer(name: Str) -> Customer {
   studio = open_studio(name)
   (student, leaver) = (studio.enroll("{name}-student"), studio.enroll("{name}-leaver"))
+  song = studio.add_piece("{name}'s draft", ["ich = ʔɪç"])
+  revised = piece_json("{name}'s song", ["ich dich ach = ʔɪç dɪç ʔax"])
+  expect studio.coach.put("{studio.path}/pieces/{song}", revised).status() == 200
   Customer {
     people: [studio.coach, student.client],
-    refused: [(student.client, "POST DELETE /studios/:studio/invitations")],
+    refused: [
+      (student.client, "POST DELETE /studios/:studio/invitations"),
+      (student.client, "POST PUT DELETE /studios/:studio/pieces/*"),
+    ],
     leavers: [(leaver.client, studio.coach.new_request("DELETE", leaver.path, ""))],
   }
 }

@@ -37,3 +37,19 @@ pub fn Studio.enroll(self, name: Str) -> Student {
   id = client.post("{@path}/students", @invite()).text_at("id")
   Student { client, path: "{@path}/students/{id}" }
 }
+
+// Each line is its text and its IPA, as in "ich = ʔɪç".
+pub fn piece_json(title: Str, lines: [Str], language: Str = "de") -> Text {
+  sent = lines.map(line => {
+    (text, ipa) = line.cut_text(" = ")
+    SentLine { text, ipa: ipa else panic("a line has two halves") }
+  })
+
+  json.object().put("title", title).put("language", language).put("lines", sent).finish()
+}
+
+data SentLine is json.Json { text: Text, ipa: Text }
+
+pub fn Studio.add_piece(self, title: Str, lines: [Str], language: Str = "de") -> Text {
+  @post("/pieces", piece_json(title, lines, language)).text_at("id")
+}

@@ -5,6 +5,7 @@ import unicode
 import server/private_rows { Private }
 import server/saved_state { Tx }
 import server/store
+import ./diction/lyrics { Lyrics }
 
 pub type Title = Text where is_written(it, 200), "must have 1 to 200 characters"
 
@@ -14,6 +15,7 @@ fn is_written(text: Str, max_chars: Int) -> Bool {
 
 pub data Studio { name: Title }
 
+pub data Piece { title: Title, lyrics: Lyrics }
 pub data Student { name: Text }
 
 // A studio's id, and the id of something in it.
@@ -31,6 +33,7 @@ pub type State {
   pub invitations: store.Table<(Text, [u8; 32]), Moment> = store.Table(),
   pub students: store.Table<InStudio, Private<Student>, store.InMemory, StudentIndexes> =
     store.Table(),
+  pub pieces: store.Table<InStudio, Private<Piece>> = store.Table(),
 }
 
 pub State is store.Tables
@@ -44,7 +47,7 @@ pub fn State.remove_student(edit self, studio: Str, student: Str) {
 // Deletes some of a closed account's data, and returns whether there may be more.
 pub fn State.remove_member_batch(edit self, edit tx: Tx, _member_id: Str) -> Bool {
   // A new table won't compile until it's listed here.
-  State { studios: _, invitations: _, students: _ } = self
+  State { studios: _, invitations: _, students: _, pieces: _ } = self
 
   member = tx.user_id
   if @students.all_with_key(it => it.member, member).limit(1).keys() is [(studio, _)] {
@@ -55,6 +58,7 @@ pub fn State.remove_member_batch(edit self, edit tx: Tx, _member_id: Str) -> Boo
   @studios.remove(member)
   _ = @invitations.remove_range(:under(member))
   _ = @students.remove_range(:under(member))
+  _ = @pieces.remove_range(:under(member))
   false
 }
 
@@ -63,11 +67,12 @@ pub State is saved_state.Stored {
 
   fn rules(before: State, after: State, edit tx: Tx) {
     // A new table won't compile until it's listed here.
-    State { studios, invitations, students } = after
+    State { studios, invitations, students, pieces } = after
     user = copy tx.user_id
 
     only_coach = studios.all_changes(before.studios, (studio, _, _) => studio == user)
-    tx.guard_rule("only its coach changes a studio", only_coach)
+      and pieces.all_changes(before.pieces, ((studio, _), _, _) => studio == user)
+    tx.guard_rule("only its coach changes a studio and its pieces", only_coach)
 
     coach_invites = invitations.all_changes(before.invitations, ((studio, _), _, new) => {
       new is none or studio == user
@@ -102,4 +107,7 @@ fn guard_quotas(before: State, after: State, edit tx: Tx) {
   })
 
   tx.guard_rule("students", few_students, message: "A studio can have 200 students.")
+
+  few_pieces = after.pieces.count_under(tx.user_id) <= 1_000
+  tx.guard_rule("pieces", few_pieces, message: "A studio can have 1,000 pieces.")
 }

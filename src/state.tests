@@ -1,12 +1,23 @@
 // These tests break each rule in `State.rules` on purpose. The routes never do, so nothing else
 // would notice if a rule were weakened or removed.
+import ./diction/lyrics { Line }
 
 fn sample_state() -> State {
   var state = State {}
   state.studios.put("cora", Private("cora", Studio { name: "Cora's studio" }))
   invite(edit state, 0)
   enroll(edit state, "sam")
+  put_piece(edit state, "song")
   state
+}
+
+fn sample_lyrics(transcription: Str = "ʔɪç") -> Lyrics {
+  Lyrics { language: "de", lines: [Line("ich", transcription) catch _ { panic("that's IPA") }] }
+}
+
+fn put_piece(edit state: State, id: Str, transcription: Str = "ʔɪç") {
+  piece = Piece { title: "Lied", lyrics: sample_lyrics(transcription) }
+  state.pieces.put(("cora", id), Private("cora", piece))
 }
 
 fn invite(edit state: State, code: u8) {
@@ -26,9 +37,10 @@ fn is_allowed(user_id: Str, make_edit: fn(edit State)) -> Bool {
   tx.broken_rule is none
 }
 
-test "only its coach changes a studio" {
+test "only its coach changes a studio and its pieces" {
   user = each("cora", "sam")
   expect is_allowed(user, state => state.studios.remove("cora")) == (user == "cora")
+  expect is_allowed(user, state => put_piece(edit state, "aria")) == (user == "cora")
 }
 
 test "only the coach invites" {
@@ -62,3 +74,7 @@ fn expect_quota(quota: Int, add_row: fn(edit State, Int)) {
 
 test "invitations are limited" { expect_quota(200, (state, n) => invite(edit state, u8(n))) }
 test "students are limited" { expect_quota(200, (state, n) => enroll(edit state, "{n}")) }
+
+test "pieces are limited" {
+  expect_quota(1_000, (state, n) => put_piece(edit state, "{n}"))
+}
