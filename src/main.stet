@@ -14,18 +14,20 @@ import ./access
 import ./routes/accounts
 import ./routes/pieces
 import ./routes/refusals
+import ./routes/repertoires
 import ./routes/students
 import ./routes/studios
 import ./state { database }
 
-// A stored row can only be read through access.stet, for someone who belongs to its studio.
-claim never uses private_rows.read_as except [access.viewer_for]
+// A route can only read a stored row through access.stet, for someone who belongs to its studio.
+claim never uses private_rows.read_as except [access.viewer_for, state.State.rules]
 
 fn add_routes(edit router: http.Router<Text>) {
   accounts.add_routes(edit router)
   studios.add_routes(edit router)
   students.add_routes(edit router)
   pieces.add_routes(edit router)
+  repertoires.add_routes(edit router)
   router.health("/healthz", () => true)
 }
 

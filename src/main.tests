@@ -21,6 +21,12 @@ fn set_up_customer(name: Str) -> Customer {
   song = studio.add_piece("{name}'s draft", ["ich = ʔɪç"])
   revised = piece_json("{name}'s song", ["ich dich ach = ʔɪç dɪç ʔax"])
   expect studio.coach.put("{studio.path}/pieces/{song}", revised).status() == 200
+  for singer in [student, leaver] {
+    singer.learn(song)
+    expect singer.client.delete("{singer.path}/pieces/{song}").status() == 204
+    expect singer.schedule("2027-04-01T19:30:00Z", [song]).status() == 201
+  }
+
   Customer {
     people: [studio.coach, student.client],
     refused: [

@@ -53,3 +53,12 @@ data SentLine is json.Json { text: Text, ipa: Text }
 pub fn Studio.add_piece(self, title: Str, lines: [Str], language: Str = "de") -> Text {
   @post("/pieces", piece_json(title, lines, language)).text_at("id")
 }
+
+pub fn Student.learn(self, piece: Str) {
+  expect @client.put("{@path}/pieces/{piece}", "").status() == 204
+}
+
+pub fn Student.schedule(self, starts_at: Str, program: [Text]) -> Reply {
+  body = json.object().put("title", "Recital").put("starts_at", starts_at).put("program", program)
+  @client.post("{@path}/performances", body.finish())
+}

@@ -6,6 +6,7 @@ import server/private_rows { Private }
 import server/saved_state { Tx }
 import server/store
 import ./diction/lyrics { Lyrics }
+import ./diction/repertoire { Repertoire }
 
 pub type Title = Text where is_written(it, 200), "must have 1 to 200 characters"
 
@@ -16,15 +17,19 @@ fn is_written(text: Str, max_chars: Int) -> Bool {
 pub data Studio { name: Title }
 
 pub data Piece { title: Title, lyrics: Lyrics }
-pub data Student { name: Text }
+pub data Student { name: Text, repertoire: Repertoire = Repertoire {} }
 
 // A studio's id, and the id of something in it.
 pub type InStudio = (Text, Text)
 
-pub data StudentIndexes { member: store.Index<Text> }
+pub data StudentIndexes { member: store.Index<Text>, piece: store.Index<InStudio> }
 
 pub StudentIndexes is store.Indexes<InStudio, Private<Student>> {
-  fn add_keys(edit self, key: InStudio, _student: Private<Student>) { @member.add(key.1) }
+  fn add_keys(edit self, key: InStudio, stored: Private<Student>) {
+    (studio, member) = key
+    @member.add(member)
+    for piece in stored.read_for_index(@piece).repertoire.pieces { @piece.add((studio, piece)) }
+  }
 }
 
 pub type State {
@@ -93,6 +98,18 @@ pub State is saved_state.Stored {
       "a student enrolls by invitation, and is changed by them or the coach",
       coach_or_self,
     )
+
+    pieces_exist = students.all_changes(before.students, ((studio, _), _, new) => {
+      stored = new else return true
+      stored.read(private_rows.read_as(studio)) is some(student)
+        and student.repertoire.pieces.all(piece => pieces.has((studio, piece)))
+    })
+
+    pieces_stay = pieces.all_changes(before.pieces, (key, _, new) => {
+      new is not none or students.count_by(it => it.piece, key) == 0
+    })
+
+    tx.guard_rule("a repertoire has only its studio's pieces", pieces_exist and pieces_stay)
     guard_quotas(before, after, edit tx)
   }
 }

@@ -24,8 +24,9 @@ fn invite(edit state: State, code: u8) {
   state.invitations.put(("cora", [code; 32]), Moment.epoch())
 }
 
-fn enroll(edit state: State, name: Str) {
-  state.students.put(("cora", name), Private("cora", Student { name }))
+fn enroll(edit state: State, name: Str, piece: Str = "song") {
+  student = Student { name, repertoire: Repertoire { pieces: [piece] } }
+  state.students.put(("cora", name), Private("cora", student))
 }
 
 // Returns whether the rules let `user_id` make this edit to the sample state.
@@ -60,6 +61,11 @@ test "a student enrolls themselves, and uses up an invitation" {
 test "only a student and their coach change that student" {
   user = each("cora", "sam", "tia")
   expect is_allowed(user, state => state.remove_student("cora", "sam")) == (user != "tia")
+}
+
+test "a repertoire has only its studio's pieces" {
+  expect not is_allowed("sam", state => enroll(edit state, "sam", "unknown"))
+  expect not is_allowed("cora", state => state.pieces.remove(("cora", "song")))
 }
 
 // Expects the quotas to allow `quota` rows, counting the sample state's one, and no more.

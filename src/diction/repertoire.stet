@@ -1,6 +1,7 @@
 // A student's pieces and performances, and the order in which to practice the pieces.
+import json { Json }
 
-pub data Performance { id: Text, title: Text, starts_at: Moment, program: List<Text> }
+pub data Performance is Json { id: Text, title: Text, starts_at: Moment, program: List<Text> }
 pub data Repertoire { pieces: List<Text> = [], performances: List<Performance> = [] }
 
 // A piece that is to be performed joins the repertoire.

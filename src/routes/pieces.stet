@@ -125,6 +125,12 @@ fn delete(caller: SignedIn<Text>, request: Request, studio: Str, piece: Str) -> 
   database.write(request, caller, (state, _) => {
     coach = access.coach_for(state, caller, studio)
     _ = coach.piece(state, piece)
+    for key in state.students.all_with_key(it => it.piece, coach.key(piece)).keys() {
+      var student = coach.student(state, key.1)
+      student.repertoire.drop_piece(piece)
+      state.students.put(key, Private(studio, student))
+    }
+
     state.pieces.remove(coach.key(piece))
     http.empty(204)
   })
