@@ -2,7 +2,7 @@
 import error
 import server/http { SignedIn }
 import server/private_rows { Private, Reader }
-import ./state { Piece, State, Student, Studio }
+import ./state { Note, Piece, State, Student, Studio }
 
 // The coach of a studio, or one of her students.
 pub check Viewer { reader: Reader, id: Text }
@@ -43,6 +43,8 @@ fn Viewer.open<T: Copy>(self, stored: Private<T>?) -> T {
 pub fn Viewer.studio(self, state: State) -> Studio { @open(state.studios.get(@reader.owner)) }
 
 pub fn Viewer.piece(self, state: State, id: Str) -> Piece { @open(state.pieces.get(@key(id))) }
+
+pub fn Viewer.note(self, state: State, id: Str) -> Note { @open(state.notes.get(@key(id))) }
 
 // To a student, the other students don't exist.
 pub fn Viewer.student(self, state: State, id: Str) -> Student {

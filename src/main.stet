@@ -12,6 +12,7 @@ import server/private_rows
 import server/saved_state
 import ./access
 import ./routes/accounts
+import ./routes/notes
 import ./routes/pieces
 import ./routes/refusals
 import ./routes/repertoires
@@ -28,6 +29,7 @@ fn add_routes(edit router: http.Router<Text>) {
   students.add_routes(edit router)
   pieces.add_routes(edit router)
   repertoires.add_routes(edit router)
+  notes.add_routes(edit router)
   router.health("/healthz", () => true)
 }
 

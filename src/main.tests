@@ -2,7 +2,7 @@
 import server/access_test { Customer }
 import server/request_search
 import server/scenarios { kill, start }
-import ./scenes { open_studio, piece_json, sign_up, with_server }
+import ./scenes { open_studio, piece_json, sign_up, spot, with_server }
 
 test "a coach has one studio, which survives a crash" with scenarios {
   with_server(() => {
@@ -21,6 +21,7 @@ fn set_up_customer(name: Str) -> Customer {
   song = studio.add_piece("{name}'s draft", ["ich = ʔɪç"])
   revised = piece_json("{name}'s song", ["ich dich ach = ʔɪç dɪç ʔax"])
   expect studio.coach.put("{studio.path}/pieces/{song}", revised).status() == 200
+  expect studio.add_note("{name}'s note", [spot(song, 1, 3)], [spot(song, 3, 3)]).status() == 201
   for singer in [student, leaver] {
     singer.learn(song)
     expect singer.client.delete("{singer.path}/pieces/{song}").status() == 204
@@ -32,6 +33,7 @@ fn set_up_customer(name: Str) -> Customer {
     refused: [
       (student.client, "POST DELETE /studios/:studio/invitations"),
       (student.client, "POST PUT DELETE /studios/:studio/pieces/*"),
+      (student.client, "/studios/:studio/notes/*"),
     ],
     leavers: [(leaver.client, studio.coach.new_request("DELETE", leaver.path, ""))],
   }

@@ -1,6 +1,7 @@
 // Steps that the tests of the server share.
 import json
 import server/scenarios { Reply, TestClient, anonymous, as_user }
+import ./diction/lyrics { Ordinal, Spot }
 import ./main
 
 pub fn with_server(scene: fn()) { scenarios.run(main.main, scene) }
@@ -61,4 +62,15 @@ pub fn Student.learn(self, piece: Str) {
 pub fn Student.schedule(self, starts_at: Str, program: [Text]) -> Reply {
   body = json.object().put("title", "Recital").put("starts_at", starts_at).put("program", program)
   @client.post("{@path}/performances", body.finish())
+}
+
+// A spot in a piece's first line.
+pub fn spot(piece: Str, word: Ordinal, sound: Ordinal) -> Spot {
+  Spot { piece, line: 1, word, sound }
+}
+
+// Posts a note on the first of the examples.
+pub fn Studio.add_note(self, text: Str, examples: [Spot], exceptions: [Spot] = []) -> Reply {
+  body = json.object().put("text", text).put("spot", examples[0]).put("examples", examples[1..])
+  @post("/notes", body.put("exceptions", exceptions).finish())
 }

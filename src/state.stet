@@ -5,10 +5,12 @@ import unicode
 import server/private_rows { Private }
 import server/saved_state { Tx }
 import server/store
-import ./diction/lyrics { Lyrics }
+import ./diction/lyrics { Lyrics, Place }
+import ./diction/reach { Reach }
 import ./diction/repertoire { Repertoire }
 
 pub type Title = Text where is_written(it, 200), "must have 1 to 200 characters"
+pub type Message = Text where is_written(it, 2_000), "must have 1 to 2,000 characters"
 
 fn is_written(text: Str, max_chars: Int) -> Bool {
   not unicode.trim(text).is_empty() and text.char_count() <= max_chars
@@ -17,6 +19,7 @@ fn is_written(text: Str, max_chars: Int) -> Bool {
 pub data Studio { name: Title }
 
 pub data Piece { title: Title, lyrics: Lyrics }
+pub data Note { text: Message, reach: Reach }
 pub data Student { name: Text, repertoire: Repertoire = Repertoire {} }
 
 // A studio's id, and the id of something in it.
@@ -32,6 +35,15 @@ pub StudentIndexes is store.Indexes<InStudio, Private<Student>> {
   }
 }
 
+pub data NoteIndexes { marked_piece: store.Index<InStudio> }
+
+pub NoteIndexes is store.Indexes<InStudio, Private<Note>> {
+  fn add_keys(edit self, key: InStudio, stored: Private<Note>) {
+    marked = stored.read_for_index(@marked_piece).reach.marks.places()
+    for place in marked { @marked_piece.add((key.0, place.spot.piece)) }
+  }
+}
+
 pub type State {
   pub studios: store.Table<Text, Private<Studio>> = store.Table(),
   // When each invitation expires, by its studio and the hash of its code.
@@ -39,6 +51,7 @@ pub type State {
   pub students: store.Table<InStudio, Private<Student>, store.InMemory, StudentIndexes> =
     store.Table(),
   pub pieces: store.Table<InStudio, Private<Piece>> = store.Table(),
+  pub notes: store.Table<InStudio, Private<Note>, store.InMemory, NoteIndexes> = store.Table(),
 }
 
 pub State is store.Tables
@@ -52,7 +65,7 @@ pub fn State.remove_student(edit self, studio: Str, student: Str) {
 // Deletes some of a closed account's data, and returns whether there may be more.
 pub fn State.remove_member_batch(edit self, edit tx: Tx, _member_id: Str) -> Bool {
   // A new table won't compile until it's listed here.
-  State { studios: _, invitations: _, students: _, pieces: _ } = self
+  State { studios: _, invitations: _, students: _, pieces: _, notes: _ } = self
 
   member = tx.user_id
   if @students.all_with_key(it => it.member, member).limit(1).keys() is [(studio, _)] {
@@ -64,6 +77,7 @@ pub fn State.remove_member_batch(edit self, edit tx: Tx, _member_id: Str) -> Boo
   _ = @invitations.remove_range(:under(member))
   _ = @students.remove_range(:under(member))
   _ = @pieces.remove_range(:under(member))
+  _ = @notes.remove_range(:under(member))
   false
 }
 
@@ -72,12 +86,13 @@ pub State is saved_state.Stored {
 
   fn rules(before: State, after: State, edit tx: Tx) {
     // A new table won't compile until it's listed here.
-    State { studios, invitations, students, pieces } = after
+    State { studios, invitations, students, pieces, notes } = after
     user = copy tx.user_id
 
     only_coach = studios.all_changes(before.studios, (studio, _, _) => studio == user)
       and pieces.all_changes(before.pieces, ((studio, _), _, _) => studio == user)
-    tx.guard_rule("only its coach changes a studio and its pieces", only_coach)
+      and notes.all_changes(before.notes, ((studio, _), _, _) => studio == user)
+    tx.guard_rule("only its coach changes a studio, its pieces and its notes", only_coach)
 
     coach_invites = invitations.all_changes(before.invitations, ((studio, _), _, new) => {
       new is none or studio == user
@@ -110,8 +125,35 @@ pub State is saved_state.Stored {
     })
 
     tx.guard_rule("a repertoire has only its studio's pieces", pieces_exist and pieces_stay)
+
+    tx.guard_rule(
+      "the lyrics don't change under a mark",
+      pieces.all_changes(before.pieces, (key, _, _) => after.has_marked_places(key)),
+      message: "A note marks a spot that this would change. Unmark it, or delete the note, first.",
+    )
+
     guard_quotas(before, after, edit tx)
   }
+}
+
+// Whether each place that a note marks in this piece is still there, just as it was.
+fn State.has_marked_places(self, key: InStudio) -> Bool {
+  (studio, piece) = key
+  reader = private_rows.read_as(studio)
+  var missing = Set<Place>()
+  for row in @notes.all_with_key(it => it.marked_piece, key) {
+    stored = row.value()
+    note = stored.read(reader) else panic("a row is stored under its own studio")
+    missing.extend(note.reach.marks.places().filter(place => place.spot.piece == piece))
+  }
+
+  stored = @pieces.get(key) else return missing.is_empty()
+  revised = stored.read(reader) else panic("a row is stored under its own studio")
+  for line in 1..=revised.lyrics.lines.size {
+    for place in revised.lyrics.places(piece, line) { _ = missing.swap_remove(place) }
+  }
+
+  missing.is_empty()
 }
 
 // Requests may break these rules, and then get 409 with the message.
@@ -127,4 +169,7 @@ fn guard_quotas(before: State, after: State, edit tx: Tx) {
 
   few_pieces = after.pieces.count_under(tx.user_id) <= 1_000
   tx.guard_rule("pieces", few_pieces, message: "A studio can have 1,000 pieces.")
+
+  few_notes = after.notes.count_under(tx.user_id) <= 1_000
+  tx.guard_rule("notes", few_notes, message: "A studio can have 1,000 notes.")
 }

@@ -1,6 +1,7 @@
 // These tests break each rule in `State.rules` on purpose. The routes never do, so nothing else
 // would notice if a rule were weakened or removed.
 import ./diction/lyrics { Line }
+import ./diction/reach { Marks }
 
 fn sample_state() -> State {
   var state = State {}
@@ -8,7 +9,14 @@ fn sample_state() -> State {
   invite(edit state, 0)
   enroll(edit state, "sam")
   put_piece(edit state, "song")
+  put_note(edit state, "note")
   state
+}
+
+fn put_note(edit state: State, id: Str) {
+  marks = Marks { examples: sample_lyrics().places("song", 1)[2..], exceptions: [] }
+  :found(found) = reach.find(marks) else panic("one mark can't clash")
+  state.notes.put(("cora", id), Private("cora", Note { text: "Not ʃ", reach: found }))
 }
 
 fn sample_lyrics(transcription: Str = "ʔɪç") -> Lyrics {
@@ -38,10 +46,11 @@ fn is_allowed(user_id: Str, make_edit: fn(edit State)) -> Bool {
   tx.broken_rule is none
 }
 
-test "only its coach changes a studio and its pieces" {
+test "only its coach changes a studio, its pieces and its notes" {
   user = each("cora", "sam")
   expect is_allowed(user, state => state.studios.remove("cora")) == (user == "cora")
   expect is_allowed(user, state => put_piece(edit state, "aria")) == (user == "cora")
+  expect is_allowed(user, state => put_note(edit state, "another")) == (user == "cora")
 }
 
 test "only the coach invites" {
@@ -65,7 +74,15 @@ test "only a student and their coach change that student" {
 
 test "a repertoire has only its studio's pieces" {
   expect not is_allowed("sam", state => enroll(edit state, "sam", "unknown"))
-  expect not is_allowed("cora", state => state.pieces.remove(("cora", "song")))
+  expect not is_allowed("cora", state => {
+    state.notes.remove(("cora", "note"))
+    state.pieces.remove(("cora", "song"))
+  })
+}
+
+test "the lyrics don't change under a mark" {
+  expect is_allowed("cora", state => put_piece(edit state, "song", "dɪç"))
+  expect not is_allowed("cora", state => put_piece(edit state, "song", "ʔɪʃ"))
 }
 
 // Expects the quotas to allow `quota` rows, counting the sample state's one, and no more.
@@ -83,4 +100,8 @@ test "students are limited" { expect_quota(200, (state, n) => enroll(edit state,
 
 test "pieces are limited" {
   expect_quota(1_000, (state, n) => put_piece(edit state, "{n}"))
+}
+
+test "notes are limited" {
+  expect_quota(1_000, (state, n) => put_note(edit state, "{n}"))
 }

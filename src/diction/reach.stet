@@ -7,6 +7,7 @@ import ./lyrics { Place }
 pub data Marks { examples: List<Place>, exceptions: List<Place> } where not examples.is_empty()
 
 pub fn Marks.language(self) -> Str { @examples[0].language }
+pub fn Marks.places(self) -> List<Place> { @examples + @exceptions }
 
 // Marks that agree with each other, and the description that was found for them.
 pub type Reach { pub readonly marks: Marks, pub readonly description: Description }
@@ -40,7 +41,7 @@ pub fn find(marks: Marks) -> Outcome {
     }
   }
 
-  for place in marks.examples + marks.exceptions {
+  for place in marks.places() {
     if place.language != marks.language() { return :other_language(place) }
   }
 

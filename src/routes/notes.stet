@@ -1,0 +1,129 @@
+// The coach's notes, and the examples and exceptions that she marks for them.
+import error
+import json { Json }
+import server/http { Request, Response, SignedIn }
+import server/private_rows { Private }
+import server/verbs { Verbs }
+import /src/access { Viewer }
+import /src/diction/descriptions { Description }
+import /src/diction/lyrics { Place, Spot }
+import /src/diction/reach { Marks, Reach }
+import /src/state { database, Message, Note, State }
+import ./paging { Page, Wanted }
+import ./refusals
+
+pub fn add_routes(edit router: http.Router<Text>) {
+  router.write("POST /studios/:studio/notes", create)
+  router.read("GET /studios/:studio/notes", list)
+  router.read("GET /studios/:studio/notes/:note", show)
+  router.write("DELETE /studios/:studio/notes/:note", delete)
+}
+
+const max_marks = 50
+
+data PlaceView is Json { spot: Spot, word: Text, symbol: Text? }
+data ClashView is Json { exception: PlaceView, examples: List<PlaceView> }
+
+data NoteView is Json {
+  id: Text,
+  text: Text,
+  language: Text,
+  description: Description,
+  examples: List<PlaceView>,
+  exceptions: List<PlaceView>,
+}
+
+fn place_view(place: Place) -> PlaceView {
+  PlaceView { spot: place.spot, word: place.word, symbol: place.description.sound.symbol }
+}
+
+fn note_view(id: Str, note: Note) -> NoteView {
+  marks = note.reach.marks
+  NoteView {
+    id,
+    text: note.text,
+    language: marks.language(),
+    description: note.reach.description,
+    examples: marks.examples.map(place_view),
+    exceptions: marks.exceptions.map(place_view),
+  }
+}
+
+// Looks the spots up in the studio's lyrics, and fails unless a description fits them.
+fn reach_of(state: State, coach: Viewer, examples: [Spot], exceptions: [Spot]) -> Reach {
+  (wanted, unwanted) = (Set.of(examples).keys(), Set.of(exceptions).keys())
+  if wanted.size + unwanted.size > max_marks {
+    fail error.conflict("a note can have {max_marks} marked spots", code: "too_many")
+  }
+
+  marks = Marks {
+    examples: wanted.map(spot => place_at(state, coach, spot)),
+    exceptions: unwanted.map(spot => place_at(state, coach, spot)),
+  }
+
+  match reach.find(marks) {
+    :found(found) => found
+    :other_language(place) => fail refusals.with_detail(
+      error.new(422, "a spot is in another language than the note", code: "other_language"),
+      place_view(place),
+    )
+    :clashes(clashes) => fail refusals.with_detail(
+      error.conflict("no description fits the examples without an exception", code: "clash"),
+      clashes.map(clash => ClashView {
+        exception: place_view(clash.exception),
+        examples: clash.examples.map(place_view),
+      }),
+    )
+  }
+}
+
+fn place_at(state: State, coach: Viewer, spot: Spot) -> Place {
+  if state.pieces.has(coach.key(spot.piece)) {
+    if coach.piece(state, spot.piece).lyrics.place_at(spot) is some(place) { return place }
+  }
+
+  fail refusals.with_detail(error.new(422, "there's no such spot", code: "no_such_spot"), spot)
+}
+
+data NewNote is Json {
+  text: Message,
+  spot: Spot,
+  examples: List<Spot> = [],
+  exceptions: List<Spot> = [],
+}
+
+fn create(caller: SignedIn<Text>, request: Request, studio: Str, new: NewNote) -> Response {
+  database.write(request, caller, (state, tx) => {
+    coach = access.coach_for(state, caller, studio)
+    examples = [new.spot] + new.examples
+    note = Note { text: new.text, reach: reach_of(state, coach, examples, new.exceptions) }
+    id = tx.new_id()
+    state.notes.insert(coach.key(id), Private(studio, note))
+    http.json_of(201, note_view(id, note))
+  })
+}
+
+fn list(caller: SignedIn<Text>, request: Request, studio: Str, wanted: Wanted) -> Page<NoteView> {
+  database.read(request, state => {
+    coach = access.coach_for(state, caller, studio)
+    rows = state.notes.all().under(studio)
+    paging.reply(rows.page(wanted.from, wanted.limit, ((_, id), _) => {
+      note_view(id, coach.note(state, id))
+    }))
+  })
+}
+
+fn show(caller: SignedIn<Text>, request: Request, studio: Str, note: Str) -> NoteView {
+  database.read(request, state => {
+    note_view(note, access.coach_for(state, caller, studio).note(state, note))
+  })
+}
+
+fn delete(caller: SignedIn<Text>, request: Request, studio: Str, note: Str) -> Response {
+  database.write(request, caller, (state, _) => {
+    coach = access.coach_for(state, caller, studio)
+    _ = coach.note(state, note)
+    state.notes.remove(coach.key(note))
+    http.empty(204)
+  })
+}

@@ -1,0 +1,76 @@
+import server/scenarios
+import /src/scenes { open_studio, piece_json, spot, with_server }
+
+with scenarios
+
+const endings = "Tod Lob zog los = toːt loːp t͡soːk loːs"
+
+test "a note is posted with the description that its examples share" {
+  with_server(() => {
+    studio = open_studio("cora")
+    song = studio.add_piece("Lied", [endings])
+    posted = studio.add_note("Unvoiced", [spot(song, 1, 3), spot(song, 2, 3)], [spot(song, 4, 3)])
+    expect posted.text_at("description.sound.manner") == "plosive"
+    expect posted.text_at("description.preceded_by.symbol") == "oː"
+    expect posted.text_at("exceptions.0.word") == "los"
+    expect studio.get("/notes").json_at("items.0") == posted.body
+
+    path = "{studio.path}/notes/{posted.text_at("id")}"
+    expect studio.coach.get(path).body == posted.body
+    expect studio.coach.delete(path).status() == 204
+    expect studio.coach.get(path).status() == 404
+  })
+}
+
+test "the coach is told which marks clash, and nothing is saved" {
+  with_server(() => {
+    studio = open_studio("cora")
+    song = studio.add_piece("Lied", [endings])
+    examples = [spot(song, 1, 3), spot(song, 2, 3)]
+    refused = studio.add_note("Unvoiced", examples, [spot(song, 4, 3), spot(song, 3, 3)])
+    expect refused.status() == 409 and refused.text_at("error") == "clash"
+    expect refused.int_at("detail.size") == 1
+    expect refused.text_at("detail.0.exception.word") == "zog"
+    expect refused.text_at("detail.0.examples.0.word") == "Tod"
+    expect refused.json_at("detail.0.examples.1.spot") == json.encode(examples[1])
+    expect studio.get("/notes").int_at("items.size") == 0
+  })
+}
+
+test "a mark has to be a real spot in the note's language" {
+  with_server(() => {
+    studio = open_studio("cora")
+    (song, dutch) = (studio.add_piece("Lied", [endings]), studio.add_piece("Lied", [endings], "nl"))
+    for (bad, code) in [
+      (spot(dutch, 1, 3), "other_language"),
+      (spot(song, 1, 4), "no_such_spot"),
+      (spot("unknown", 1, 3), "no_such_spot"),
+    ] {
+      expect studio.add_note("Hm", [spot(song, 1, 3), bad]).text_at("error") == code
+      expect studio.add_note("Hm", [spot(song, 1, 3)], [bad]).text_at("error") == code
+    }
+  })
+}
+
+test "a note can have 50 marks" {
+  with_server(() => {
+    studio = open_studio("cora")
+    song = studio.add_piece("La", ["lala = {"ˈla".repeat(26)}"])
+    spots = List.filled_by(51, index => spot(song, 1, index + 1))
+    expect studio.add_note("La", spots[..50]).status() == 201
+    expect studio.add_note("La", spots).text_at("error") == "too_many"
+  })
+}
+
+test "lyrics can be revised, but not from under a mark" {
+  with_server(() => {
+    studio = open_studio("cora")
+    song = studio.add_piece("Lied", [endings])
+    expect studio.add_note("Unvoiced", [spot(song, 1, 3)], [spot(song, 2, 3)]).status() == 201
+    path = "{studio.path}/pieces/{song}"
+    expect studio.coach.put(path, piece_json("Lied", ["Tod, Lob! = toːt loːp"])).status() == 200
+    expect studio.coach.put(path, piece_json("Lied", ["Tod Lob = toːt loːt"])).status() == 409
+    expect studio.coach.put(path, piece_json("Lied", [endings], "nl")).status() == 409
+    expect studio.coach.delete(path).status() == 409
+  })
+}
