@@ -1,4 +1,5 @@
 // Tests of the whole server, on a simulated network, disk and clock.
+import json
 import server/access_test { Customer }
 import server/request_search
 import server/scenarios { kill, start }
@@ -19,9 +20,15 @@ fn set_up_customer(name: Str) -> Customer {
   studio = open_studio(name)
   (student, leaver) = (studio.enroll("{name}-student"), studio.enroll("{name}-leaver"))
   song = studio.add_piece("{name}'s draft", ["ich = ʔɪç"])
-  revised = piece_json("{name}'s song", ["ich dich ach = ʔɪç dɪç ʔax"])
+  revised = piece_json("{name}'s song", ["ich dich mich ach doch = ʔɪç dɪç mɪç ʔax dɔx"])
   expect studio.coach.put("{studio.path}/pieces/{song}", revised).status() == 200
-  expect studio.add_note("{name}'s note", [spot(song, 1, 3)], [spot(song, 3, 3)]).status() == 201
+  endings = List.filled_by(5, index => spot(song, index + 1, 3))
+  note = studio.add_note("{name}'s note", endings[..3], endings[3..]).text_at("id")
+  marks = json.object()
+    .put("unmark", endings[1..])
+    .put("add_examples", endings[..2])
+    .put("add_exceptions", endings[3..])
+  expect studio.coach.patch("{studio.path}/notes/{note}", marks.finish()).status() == 200
   for singer in [student, leaver] {
     singer.learn(song)
     expect singer.client.delete("{singer.path}/pieces/{song}").status() == 204

@@ -16,6 +16,7 @@ pub fn add_routes(edit router: http.Router<Text>) {
   router.write("POST /studios/:studio/notes", create)
   router.read("GET /studios/:studio/notes", list)
   router.read("GET /studios/:studio/notes/:note", show)
+  router.write("PATCH /studios/:studio/notes/:note", revise)
   router.write("DELETE /studios/:studio/notes/:note", delete)
 }
 
@@ -116,6 +117,45 @@ fn list(caller: SignedIn<Text>, request: Request, studio: Str, wanted: Wanted) -
 fn show(caller: SignedIn<Text>, request: Request, studio: Str, note: Str) -> NoteView {
   database.read(request, state => {
     note_view(note, access.coach_for(state, caller, studio).note(state, note))
+  })
+}
+
+data Revision is Json {
+  text: Message?,
+  unmark: List<Spot> = [],
+  add_examples: List<Spot> = [],
+  add_exceptions: List<Spot> = [],
+}
+
+fn Revision.kept(self, marked: [Place]) -> List<Spot> {
+  marked.map(place => place.spot).filter(spot => not @unmark.has(spot))
+}
+
+// Unmarking comes first, so one request can turn an example into an exception.
+fn revise(
+  caller: SignedIn<Text>,
+  request: Request,
+  studio: Str,
+  note: Str,
+  revision: Revision,
+) -> Response {
+  database.write(request, caller, (state, _) => {
+    coach = access.coach_for(state, caller, studio)
+    current = coach.note(state, note)
+    marks = current.reach.marks
+    if revision.unmark.has(marks.examples[0].spot) {
+      fail error.conflict("a note keeps the spot that it was posted on", code: "first_spot")
+    }
+
+    examples = revision.kept(marks.examples) + revision.add_examples
+    exceptions = revision.kept(marks.exceptions) + revision.add_exceptions
+    revised = Note {
+      text: revision.text else current.text,
+      reach: reach_of(state, coach, examples, exceptions),
+    }
+
+    state.notes.put(coach.key(note), Private(studio, revised))
+    http.json_of(200, note_view(note, revised))
   })
 }
 

@@ -1,3 +1,4 @@
+import tasks
 import server/scenarios
 import /src/scenes { open_studio, piece_json, spot, with_server }
 
@@ -72,5 +73,47 @@ test "lyrics can be revised, but not from under a mark" {
     expect studio.coach.put(path, piece_json("Lied", ["Tod Lob = toːt loːt"])).status() == 409
     expect studio.coach.put(path, piece_json("Lied", [endings], "nl")).status() == 409
     expect studio.coach.delete(path).status() == 409
+  })
+}
+
+fn marking(fields: [Str], marked: Spot) -> Text {
+  spots: List<Spot> = [marked]
+  json.encode(Map.of(fields, field => ("{field}", spots)))
+}
+
+test "an example widens a note, and has to be unmarked to become an exception" {
+  with_server(() => {
+    studio = open_studio("cora")
+    song = studio.add_piece("Lied", [endings])
+    (tod, lob) = (spot(song, 1, 3), spot(song, 2, 3))
+    path = "{studio.path}/notes/{studio.add_note("Unvoiced", [tod]).text_at("id")}"
+    widened = studio.coach.patch(path, marking(["add_examples"], lob))
+    expect not widened.json_at("description.sound").contains("symbol")
+
+    expect studio.coach.patch(path, marking(["add_exceptions"], lob)).text_at("error") == "clash"
+    expect studio.coach.patch(path, marking(["unmark"], tod)).text_at("error") == "first_spot"
+    expect studio.coach.patch(path, marking(["add_examples"], lob)).body == widened.body
+
+    expect studio.coach.patch(path, `{"text":"Crisp"}`).int_at("examples.size") == 2
+    narrowed = studio.coach.patch(path, marking(["unmark", "add_exceptions"], lob))
+    expect narrowed.text_at("description.sound.symbol") == "t"
+    expect narrowed.text_at("text") == "Crisp" and narrowed.text_at("exceptions.0.word") == "Lob"
+  })
+}
+
+test "when two marks that clash are sent at once, only one is kept" {
+  with_server(() => {
+    studio = open_studio("cora")
+    song = studio.add_piece("Lied", [endings])
+    path = "{studio.path}/notes/{studio.add_note("Unvoiced", [spot(song, 1, 3)]).text_at("id")}"
+    bodies = [
+      marking(["add_examples"], spot(song, 2, 3)),
+      marking(["add_exceptions"], spot(song, 3, 3)),
+    ]
+    statuses = simulate(only: [], () => {
+      tasks.map_index(2, i => studio.coach.patch(path, bodies[i]).status())
+    })
+
+    expect statuses.sorted() == [200, 409]
   })
 }
