@@ -13,6 +13,7 @@ import server/saved_state
 import ./access
 import ./routes/accounts
 import ./routes/notes
+import ./routes/passages
 import ./routes/pieces
 import ./routes/refusals
 import ./routes/repertoires
@@ -30,6 +31,7 @@ fn add_routes(edit router: http.Router<Text>) {
   pieces.add_routes(edit router)
   repertoires.add_routes(edit router)
   notes.add_routes(edit router)
+  passages.add_routes(edit router)
   router.health("/healthz", () => true)
 }
 

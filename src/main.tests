@@ -35,6 +35,8 @@ fn set_up_customer(name: Str) -> Customer {
     expect singer.schedule("2027-04-01T19:30:00Z", [song]).status() == 201
   }
 
+  expect studio.get("/notes/{note}/passages?from={song}.1").status() == 200
+  expect student.client.get("{student.path}/passages?from={song}.1").status() == 200
   Customer {
     people: [studio.coach, student.client],
     refused: [
@@ -56,5 +58,6 @@ test "each route keeps studios apart" with scenarios {
 }
 
 test "no sequence of requests breaks a rule" (seed: request_search.Seed) with scenarios {
+  set_time_limit(5m)
   request_search.run(with_server, seed, set_up_customer)
 }

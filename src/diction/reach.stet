@@ -109,6 +109,12 @@ pub fn Reach.includes(self, place: Place) -> Bool {
     every exception in @marks.exceptions { exception.description != place.description }
   }
 
+  // Everywhere else in its language, the description decides.
+  spec is_unmarked = every exception in @marks.exceptions { exception.spot != place.spot }
+  claim if is_unmarked and place.language == @marks.examples[0].language {
+    result == @description.fits(place.description)
+  }
+
   // The description already leaves the exceptions out. Testing their spots too keeps them out if
   // a later release describes their sounds differently.
   @description.fits(place.description)

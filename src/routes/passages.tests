@@ -1,0 +1,82 @@
+import server/scenarios { Reply, day, wait }
+import /src/scenes { Student, open_studio, spot, with_server }
+
+with scenarios
+
+// Lists each passage as its piece's title, its line and the words that have notes.
+fn outline(reply: Reply) -> List<Text> {
+  json.decode<Page<Passage>>(reply.body).items.map(found => {
+    words = found.notes.flat_map(note => note.places.map(place => place.word))
+    "{found.title} {found.line}: {words.join(" ")}"
+  })
+}
+
+fn seen_by(student: Student) -> List<Text> {
+  outline(student.client.get("{student.path}/passages"))
+}
+
+test "a note travels to each student's own pieces, in its own language" {
+  with_server(() => {
+    studio = open_studio("cora")
+    (sam, tia) = (studio.enroll("sam"), studio.enroll("tia"))
+    source = studio.add_piece("Source", ["ich Pech = ʔɪç pɛç"])
+    note = studio.add_note("Not ʃ", [spot(source, 1, 3)], [spot(source, 2, 3)]).text_at("id")
+
+    tia.learn(source)
+    sam.learn(studio.add_piece("Later", ["Ach = ʔax", "mich und dich = mɪç ʔʊnt dɪç"]))
+    sam.learn(studio.add_piece("Dutch", ["ich = ʔɪç"], "nl"))
+    expect seen_by(sam) == ["Later 2: mich dich"]
+    expect seen_by(tia) == ["Source 1: ich"]
+    expect outline(studio.coach.get("{sam.path}/passages")) == seen_by(sam)
+    expect outline(studio.get("/notes/{note}/passages")) == seen_by(tia) + seen_by(sam)
+    expect tia.client.get("{sam.path}/passages").status() == 404
+
+    expect studio.coach.delete("{studio.path}/notes/{note}").status() == 204
+    expect seen_by(sam).is_empty()
+  })
+}
+
+test "the next performance's passages come first, until it has begun" {
+  with_server(() => {
+    studio = open_studio("cora")
+    sam = studio.enroll("sam")
+    songs = ["A", "B", "C"].map(title => studio.add_piece(title, ["ich = ʔɪç"]))
+    for song in songs { sam.learn(song) }
+    expect studio.add_note("Not ʃ", [spot(songs[0], 1, 3)]).status() == 201
+    expect sam.schedule("2027-03-20T19:00:00Z", [songs[1]]).status() == 201
+    expect sam.schedule("2027-03-02T19:00:00Z", [songs[2]]).status() == 201
+    expect seen_by(sam) == ["C 1: ich", "B 1: ich", "A 1: ich"]
+    wait(day * 2)
+    expect seen_by(sam) == ["B 1: ich", "A 1: ich", "C 1: ich"]
+  })
+}
+
+test "pages of any size have each passage once" {
+  with_server(() => {
+    studio = open_studio("cora")
+    sam = studio.enroll("sam")
+    songs =
+      ["A", "B"].map(title => studio.add_piece(title, ["ich = ʔɪç", "dich = dɪç", "du = duː"]))
+    for song in songs { sam.learn(song) }
+    expect studio.add_note("Not ʃ", [spot(songs[0], 1, 3)]).status() == 201
+    for limit in 1..=5 {
+      var seen = List<Text>(), next: Text? = ""
+      while next is some(cursor) {
+        reply = sam.client.get("{sam.path}/passages?limit={limit}&from={cursor}")
+        expect outline(reply).size == min(limit, 4 - seen.size)
+        seen += outline(reply)
+        next = json.decode<Page<Passage>>(reply.body).next
+      }
+
+      expect seen == ["A 1: ich", "A 2: dich", "B 1: ich", "B 2: dich"]
+    }
+
+    for cursor in ["gone.1", "{songs[0]}.0", songs[0]] {
+      expect sam.client.get("{sam.path}/passages?from={cursor}").text_at("error") == "bad_cursor"
+    }
+
+    // A piece may have been shortened since the cursor was made.
+    expect outline(sam.client.get("{sam.path}/passages?from={songs[0]}.9"))
+      == ["B 1: ich", "B 2: dich"]
+  })
+}
