@@ -2,7 +2,7 @@
 import error
 import server/http { SignedIn }
 import server/private_rows { Private, Reader }
-import ./state { Note, Piece, State, Student, Studio }
+import ./state { Note, Piece, Reply, State, Student, Studio }
 
 // The coach of a studio, or one of her students.
 pub check Viewer { reader: Reader, id: Text }
@@ -52,4 +52,12 @@ pub fn Viewer.student(self, state: State, id: Str) -> Student {
 
   if not @may_see_student(id) { fail error.not_found() }
   @open(state.students.get(@key(id)))
+}
+
+pub fn Viewer.reply(self, state: State, id: Str) -> Reply {
+  claim if succeeds { @id == result.student or @id == @reader.owner }
+
+  found = @open(state.replies.get(@key(id)))
+  if not @may_see_student(found.student) { fail error.not_found() }
+  found
 }

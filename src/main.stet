@@ -17,6 +17,7 @@ import ./routes/passages
 import ./routes/pieces
 import ./routes/refusals
 import ./routes/repertoires
+import ./routes/replies
 import ./routes/students
 import ./routes/studios
 import ./state { database }
@@ -32,6 +33,7 @@ fn add_routes(edit router: http.Router<Text>) {
   repertoires.add_routes(edit router)
   notes.add_routes(edit router)
   passages.add_routes(edit router)
+  replies.add_routes(edit router)
   router.health("/healthz", () => true)
 }
 

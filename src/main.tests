@@ -3,7 +3,7 @@ import json
 import server/access_test { Customer }
 import server/request_search
 import server/scenarios { kill, start }
-import ./scenes { open_studio, piece_json, sign_up, spot, with_server }
+import ./scenes { open_studio, piece_json, reply_json, sign_up, spot, with_server }
 
 test "a coach has one studio, which survives a crash" with scenarios {
   with_server(() => {
@@ -33,6 +33,8 @@ fn set_up_customer(name: Str) -> Customer {
     singer.learn(song)
     expect singer.client.delete("{singer.path}/pieces/{song}").status() == 204
     expect singer.schedule("2027-04-01T19:30:00Z", [song]).status() == 201
+    reply = reply_json(note, "{name}'s reply")
+    expect singer.client.post("{singer.path}/replies", reply).status() == 201
   }
 
   expect studio.get("/notes/{note}/passages?from={song}.1").status() == 200

@@ -74,3 +74,7 @@ pub fn Studio.add_note(self, text: Str, examples: [Spot], exceptions: [Spot] = [
   body = json.object().put("text", text).put("spot", examples[0]).put("examples", examples[1..])
   @post("/notes", body.put("exceptions", exceptions).finish())
 }
+
+pub fn reply_json(note: Str, text: Str) -> Text {
+  json.object().put("note", note).put("text", text).finish()
+}

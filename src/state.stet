@@ -22,6 +22,9 @@ pub data Piece { title: Title, lyrics: Lyrics }
 pub data Note { text: Message, reach: Reach }
 pub data Student { name: Text, repertoire: Repertoire = Repertoire {} }
 
+// A message about a note between a student and the coach, either of whom may be its author.
+pub data Reply { note: Text, student: Text, author: Text, text: Message, sent_at: Moment }
+
 // A studio's id, and the id of something in it.
 pub type InStudio = (Text, Text)
 
@@ -44,6 +47,17 @@ pub NoteIndexes is store.Indexes<InStudio, Private<Note>> {
   }
 }
 
+// A thread is named by its studio, its note and its student.
+pub data ReplyIndexes { student: store.Index<InStudio>, thread: store.Index<(Text, Text, Text)> }
+
+pub ReplyIndexes is store.Indexes<InStudio, Private<Reply>> {
+  fn add_keys(edit self, key: InStudio, stored: Private<Reply>) {
+    reply = stored.read_for_index(@student)
+    @student.add((key.0, reply.student))
+    @thread.add((key.0, reply.note, reply.student))
+  }
+}
+
 pub type State {
   pub studios: store.Table<Text, Private<Studio>> = store.Table(),
   // When each invitation expires, by its studio and the hash of its code.
@@ -52,6 +66,7 @@ pub type State {
     store.Table(),
   pub pieces: store.Table<InStudio, Private<Piece>> = store.Table(),
   pub notes: store.Table<InStudio, Private<Note>, store.InMemory, NoteIndexes> = store.Table(),
+  pub replies: store.Table<InStudio, Private<Reply>, store.InMemory, ReplyIndexes> = store.Table(),
 }
 
 pub State is store.Tables
@@ -60,12 +75,18 @@ pub const database = saved_state.Database<State>.new()
 
 pub fn State.remove_student(edit self, studio: Str, student: Str) {
   @students.remove((studio, student))
+  _ = @replies.remove_range_by(it => it.student, :exactly((studio, student)))
+}
+
+pub fn State.remove_note(edit self, studio: Str, note: Str) {
+  @notes.remove((studio, note))
+  _ = @replies.remove_range_by(it => it.thread, :under((studio, note)))
 }
 
 // Deletes some of a closed account's data, and returns whether there may be more.
 pub fn State.remove_member_batch(edit self, edit tx: Tx, _member_id: Str) -> Bool {
   // A new table won't compile until it's listed here.
-  State { studios: _, invitations: _, students: _, pieces: _, notes: _ } = self
+  State { studios: _, invitations: _, students: _, pieces: _, notes: _, replies: _ } = self
 
   member = tx.user_id
   if @students.all_with_key(it => it.member, member).limit(1).keys() is [(studio, _)] {
@@ -73,6 +94,7 @@ pub fn State.remove_member_batch(edit self, edit tx: Tx, _member_id: Str) -> Boo
     return true
   }
 
+  if not @replies.remove_range(:under(member), limit: 1_000).is_empty() { return true }
   @studios.remove(member)
   _ = @invitations.remove_range(:under(member))
   _ = @students.remove_range(:under(member))
@@ -86,7 +108,7 @@ pub State is saved_state.Stored {
 
   fn rules(before: State, after: State, edit tx: Tx) {
     // A new table won't compile until it's listed here.
-    State { studios, invitations, students, pieces, notes } = after
+    State { studios, invitations, students, pieces, notes, replies } = after
     user = copy tx.user_id
 
     only_coach = studios.all_changes(before.studios, (studio, _, _) => studio == user)
@@ -132,6 +154,14 @@ pub State is saved_state.Stored {
       message: "A note marks a spot that this would change. Unmark it, or delete the note, first.",
     )
 
+    own_thread = replies.all_changes(before.replies, ((studio, _), old_row, new) => {
+      stored = new else old_row else return true
+      stored.read(private_rows.read_as(studio)) is some(reply)
+        and (user == studio or user == reply.student)
+        and (new is none or (old_row is none and reply.author == user))
+    })
+
+    tx.guard_rule("only its student and the coach write or delete a reply", own_thread)
     guard_quotas(before, after, edit tx)
   }
 }

@@ -10,6 +10,7 @@ fn sample_state() -> State {
   enroll(edit state, "sam")
   put_piece(edit state, "song")
   put_note(edit state, "note")
+  add_reply(edit state, "reply", "sam")
   state
 }
 
@@ -83,6 +84,34 @@ test "a repertoire has only its studio's pieces" {
 test "the lyrics don't change under a mark" {
   expect is_allowed("cora", state => put_piece(edit state, "song", "dɪç"))
   expect not is_allowed("cora", state => put_piece(edit state, "song", "ʔɪʃ"))
+}
+
+fn add_reply(edit state: State, id: Str, author: Str) {
+  reply = Reply { note: "note", student: "sam", author, text: "Hm", sent_at: Moment.epoch() }
+  state.replies.put(("cora", id), Private("cora", reply))
+}
+
+test "only its student and the coach write or delete a reply, each in their own name" {
+  (user, author) = (each("cora", "sam", "tia"), each("cora", "sam", "tia"))
+  may_write = user == author and user != "tia"
+  expect is_allowed(user, state => add_reply(edit state, "another", author)) == may_write
+  expect is_allowed(user, state => state.replies.remove(("cora", "reply"))) == (user != "tia")
+}
+
+test "a closed account leaves nothing behind, and each batch keeps the rules" {
+  member = each("cora", "sam")
+  var state = sample_state(), tx = saved_state.fake_tx(member, Moment.epoch()), has_more = true
+  for number in 0..1_500 { add_reply(edit state, "{number}", "sam") }
+  while has_more {
+    before = copy state
+    has_more = state.remove_member_batch(edit tx, member)
+    saved_state.run_rules(before, state, edit tx)
+    expect tx.broken_rule is none
+  }
+
+  expect state.replies.size() == 0 and state.students.size() == 0
+  sizes = [state.studios.size(), state.invitations.size(), state.pieces.size(), state.notes.size()]
+  expect sizes.all(size => size == if member == "cora" { 0 } else { 1 })
 }
 
 // Expects the quotas to allow `quota` rows, counting the sample state's one, and no more.

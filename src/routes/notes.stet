@@ -159,7 +159,7 @@ fn delete(caller: SignedIn<Text>, request: Request, studio: Str, note: Str) -> R
   database.write(request, caller, (state, _) => {
     coach = access.coach_for(state, caller, studio)
     _ = coach.note(state, note)
-    state.notes.remove(coach.key(note))
+    state.remove_note(studio, note)
     http.empty(204)
   })
 }

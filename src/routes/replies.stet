@@ -1,0 +1,106 @@
+// A student's private replies to notes, and the coach's answers to them.
+import error
+import json { Json }
+import server/http { Request, Response, SignedIn }
+import server/private_rows { Private }
+import server/verbs { Verbs }
+import /src/access
+import /src/state { database, Message, Reply, State }
+import ./paging { Page, Wanted }
+
+pub fn add_routes(edit router: http.Router<Text>) {
+  router.write("POST /studios/:studio/students/:student/replies", create)
+  router.read("GET /studios/:studio/students/:student/replies", for_student)
+  router.read("GET /studios/:studio/replies", for_coach)
+  router.write("DELETE /studios/:studio/replies/:reply", delete)
+}
+
+data ReplyView is Json {
+  id: Text,
+  note: Text,
+  student: Text,
+  author: Text,
+  text: Text,
+  sent_at: Moment,
+}
+
+fn reply_view(id: Str, reply: Reply) -> ReplyView {
+  Reply { note, student, author, text, sent_at } = reply
+  ReplyView { id, note, student, author, text, sent_at }
+}
+
+// Each student is counted apart, so that a refusal says nothing about anyone else's replies.
+const max_per_thread = 50
+const max_per_student = 1_000
+
+fn check_room(state: State, studio: Str, student: Str, note: Str) {
+  if state.replies.count_by(it => it.thread, (studio, note, student)) >= max_per_thread {
+    fail error.conflict("a student can have {max_per_thread} replies to a note", code: "too_many")
+  }
+
+  if state.replies.count_by(it => it.student, (studio, student)) >= max_per_student {
+    fail error.conflict("a student can have {max_per_student} replies", code: "too_many")
+  }
+}
+
+data NewReply is Json { note: Text, text: Message }
+
+fn create(
+  caller: SignedIn<Text>,
+  request: Request,
+  studio: Str,
+  student: Str,
+  new: NewReply,
+) -> Response {
+  database.write(request, caller, (state, tx) => {
+    viewer = access.viewer_for(state, caller, studio)
+    _ = viewer.student(state, student)
+    _ = viewer.note(state, new.note)
+    check_room(state, studio, student, new.note)
+    reply = Reply { note: new.note, student, author: tx.user_id, text: new.text, sent_at: tx.now }
+    id = tx.new_id()
+    state.replies.insert(viewer.key(id), Private(studio, reply))
+    http.json_of(201, reply_view(id, reply))
+  })
+}
+
+fn for_student(
+  caller: SignedIn<Text>,
+  request: Request,
+  studio: Str,
+  student: Str,
+  wanted: Wanted,
+) -> Page<ReplyView> {
+  database.read(request, state => {
+    viewer = access.viewer_for(state, caller, studio)
+    _ = viewer.student(state, student)
+    rows = state.replies.all_with_key(it => it.student, viewer.key(student)).reversed()
+    paging.reply(rows.page(wanted.from, wanted.limit, ((_, id), _) => {
+      reply_view(id, viewer.reply(state, id))
+    }))
+  })
+}
+
+fn for_coach(
+  caller: SignedIn<Text>,
+  request: Request,
+  studio: Str,
+  wanted: Wanted,
+) -> Page<ReplyView> {
+  database.read(request, state => {
+    coach = access.coach_for(state, caller, studio)
+    rows = state.replies.all().under(studio).reversed()
+    paging.reply(rows.page(wanted.from, wanted.limit, ((_, id), _) => {
+      reply_view(id, coach.reply(state, id))
+    }))
+  })
+}
+
+fn delete(caller: SignedIn<Text>, request: Request, studio: Str, reply: Str) -> Response {
+  database.write(request, caller, (state, _) => {
+    viewer = access.viewer_for(state, caller, studio)
+    _ = viewer.reply(state, reply)
+    state.replies.remove(viewer.key(reply))
+    http.empty(204)
+  })
+}

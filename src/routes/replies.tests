@@ -1,0 +1,121 @@
+import tasks
+import server/scenarios { TestClient, anonymous }
+import server/two_worlds
+import /src/scenes { Student, Studio, open_studio, piece_json, reply_json, spot, with_server }
+
+with scenarios
+
+fn post_note(studio: Studio) -> Text {
+  song = studio.add_piece("Lied", ["ich = ʔɪç"])
+  studio.add_note("Not ʃ", [spot(song, 1, 3)]).text_at("id")
+}
+
+test "a student and the coach see their replies, and another student doesn't" {
+  with_server(() => {
+    studio = open_studio("cora")
+    (sam, tia, note) = (studio.enroll("sam"), studio.enroll("tia"), post_note(studio))
+    path = "{sam.path}/replies"
+    id = sam.client.post(path, reply_json(note, "It's hard")).text_at("id")
+    expect studio.coach.post(path, reply_json(note, "Whisper it")).status() == 201
+
+    seen = sam.client.get(path)
+    expect seen.text_at("items.0.text") == "Whisper it" and seen.text_at("items.1.id") == id
+    expect studio.coach.get(path).body == seen.body and studio.get("/replies").body == seen.body
+
+    expect tia.client.get("{tia.path}/replies").int_at("items.size") == 0
+    expect tia.client.get(path).status() == 404
+    expect tia.client.get("{studio.path}/replies").status() == 403
+    expect tia.client.post(path, reply_json(note, "Me too")).status() == 404
+    expect tia.client.delete("{studio.path}/replies/{id}").status() == 404
+    expect sam.client.delete("{studio.path}/replies/{id}").status() == 204
+    expect sam.client.get(path).int_at("items.size") == 1
+  })
+}
+
+// Each outsider has a run of their own, since the requests grow quickly with the ids in a scene.
+fn expect_hidden_from(make_outsider: fn(Studio, Student) -> TestClient) {
+  two_worlds.run(with_server, worlds => {
+    studio = open_studio("cora")
+    (sam, note) = (studio.enroll("sam"), post_note(studio))
+    outsider = make_outsider(studio, sam)
+    _ = worlds.secretly(
+      owner: sam.client,
+      outsiders: [outsider],
+      () => sam.client.post("{sam.path}/replies", reply_json(note, "lisp")),
+    )
+
+    // The test makes up every other request, but it can't write IPA.
+    song = studio.get("/pieces").text_at("items.0.id")
+    _ = outsider.put("{studio.path}/pieces/{song}", piece_json("Lied", ["ich = ʔɪç"]))
+  })
+}
+
+test "a guest can't tell that a student has replied" {
+  set_time_limit(15m)
+  expect_hidden_from((_, _) => anonymous())
+}
+
+test "a classmate can't tell that a student has replied" {
+  set_time_limit(15m)
+  expect_hidden_from((studio, _) => studio.enroll("tia").client)
+}
+
+test "a student's other coach can't tell that they have replied" {
+  set_time_limit(15m)
+  expect_hidden_from((_, sam) => {
+    other = open_studio("dana")
+    expect sam.client.post("{other.path}/students", other.invite()).status() == 201
+    other.coach
+  })
+}
+
+test "replies are deleted with their note or their student" {
+  with_server(() => {
+    studio = open_studio("cora")
+    (sam, tia) = (studio.enroll("sam"), studio.enroll("tia"))
+    (note, other) = (post_note(studio), post_note(studio))
+    expect tia.client.post("{tia.path}/replies", reply_json(other, "Kept")).status() == 201
+    expect sam.client.post("{sam.path}/replies", reply_json(note, "Gone")).status() == 201
+    expect studio.coach.delete(each(sam.path, "{studio.path}/notes/{note}")).status() == 204
+    expect sam.client.post("{sam.path}/replies", reply_json(note, "Late")).status() == 404
+    left = studio.get("/replies")
+    expect left.int_at("items.size") == 1 and left.text_at("items.0.text") == "Kept"
+  })
+}
+
+test "whatever fails, an acknowledged reply is kept and a retry doesn't save it twice" {
+  with_server(() => {
+    studio = open_studio("cora")
+    (sam, body) = (studio.enroll("sam"), reply_json(post_note(studio), "It's hard"))
+    path = "{sam.path}/replies"
+    senders = ["a", "b"].map(key => sam.client.with_header("idempotency-key", key))
+    sent = simulate(() => tasks.map_index(2, i => senders[i].post(path, body)))
+
+    saved = sam.client.get(path)
+    for response in sent {
+      if response.end is :status(201) { expect saved.contains(response.text_at("id")) }
+    }
+
+    expect senders.all(sender => sender.post(path, body).status() == 201)
+    expect sam.client.get(path).int_at("items.size") == 2
+  })
+}
+
+test "a student can have 50 replies to a note, and 1,000 in all" {
+  with_server(() => {
+    studio = open_studio("cora")
+    (sam, tia) = (studio.enroll("sam"), studio.enroll("tia"))
+    for _ in 0..20 {
+      body = reply_json(post_note(studio), "Hm")
+      for _ in 0..50 {
+        expect sam.client.post("{sam.path}/replies", body).status() == 201
+      }
+
+      expect sam.client.post("{sam.path}/replies", body).text_at("error") == "too_many"
+    }
+
+    another = reply_json(post_note(studio), "Hm")
+    expect sam.client.post("{sam.path}/replies", another).text_at("error") == "too_many"
+    expect tia.client.post("{tia.path}/replies", another).status() == 201
+  })
+}
