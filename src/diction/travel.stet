@@ -3,62 +3,56 @@ import json { Json }
 import ./lyrics { Lyrics, Ordinal, Place, Spot }
 import ./reach { Reach }
 
-// How a place is named to a person.
-pub data PlaceView is Json { spot: Spot, word: Text, symbol: Text? }
-
-pub fn place_view(place: Place) -> PlaceView {
-  PlaceView { spot: place.spot, word: place.word, symbol: place.description.sound.symbol }
-}
-
 pub data TravelingNote { id: Text, text: Text, reach: Reach }
 
-// A note as a student sees it.
-pub data ShownNote is Json { id: Text, text: Text, places: List<PlaceView> }
+// A place as a student sees it, with the ids of the notes that appear there.
+pub data NotedPlace is Json { spot: Spot, word: Text, symbol: Text?, notes: List<Text> }
 
-pub fn notes_in_line(
+pub fn noted_places(
   lyrics: Lyrics,
   piece: Str,
   line: Ordinal,
   notes: [TravelingNote],
-) -> List<ShownNote> {
+) -> List<NotedPlace> {
   require line <= lyrics.lines.size
-  claim every shown in result {
-    any note in notes { is_in_bounds(shown, note, lyrics.language) }
+  claim every place in result {
+    every id in place.notes {
+      any note in notes {
+        note.id == id and is_in_bounds(note, lyrics.language, place.spot)
+      }
+    }
   }
 
-  places = lyrics.places(piece, line)
-  notes.filter_map(note => note.shown_at(places))
+  lyrics.places(piece, line).filter_map(place => with_notes(place, notes))
 }
 
-// The note is shown in its examples' language, and at none of its exceptions.
-spec fn is_in_bounds(shown: ShownNote, note: TravelingNote, language: Str) -> Bool {
-  marks = note.reach.marks
-  shown.id == note.id
-    and shown.text == note.text
-    and (every example in marks.examples { example.language == language })
-    and every place in shown.places {
-      every exception in marks.exceptions { exception.spot != place.spot }
-    }
+// The spot is in the language of the note's examples, and isn't one of its exceptions.
+spec fn is_in_bounds(note: TravelingNote, language: Str, spot: Spot) -> Bool {
+  (every example in note.reach.marks.examples { example.language == language })
+    and every exception in note.reach.marks.exceptions { exception.spot != spot }
 }
 
-fn TravelingNote.shown_at(self, places: [Place]) -> ShownNote? {
-  claim every place in places {
-    if @reach.includes(place) {
-      result is some(shown) and shown.places.has(place_view(place))
+fn with_notes(place: Place, notes: [TravelingNote]) -> NotedPlace? {
+  claim every note in notes {
+    if note.reach.includes(place) { result is some(noted) and noted.notes.has(note.id) }
+  }
+
+  claim if result is some(noted) {
+    noted.spot == place.spot and every id in noted.notes {
+      any note in notes { note.id == id and note.reach.includes(place) }
     }
   }
 
-  claim if result is some(shown) {
-    shown.id == @id and shown.text == @text and not shown.places.is_empty()
+  var ids = List<Text>()
+  for note in notes {
+    if note.reach.includes(place) { ids.push(note.id) }
   }
 
-  claim if result is some(shown) {
-    every view in shown.places {
-      any place in places { @reach.includes(place) and view.spot == place.spot }
-    }
+  if ids.is_empty() { return none }
+  NotedPlace {
+    spot: place.spot,
+    word: place.word,
+    symbol: place.description.sound.symbol,
+    notes: ids,
   }
-
-  reached = places.filter(place => @reach.includes(place))
-  if reached.is_empty() { return none }
-  ShownNote { id: @id, text: @text, places: reached.map(place_view) }
 }

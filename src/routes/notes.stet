@@ -8,7 +8,6 @@ import /src/access { Viewer }
 import /src/diction/descriptions { Description }
 import /src/diction/lyrics { Place, Spot }
 import /src/diction/reach { Marks, Reach }
-import /src/diction/travel { place_view, PlaceView }
 import /src/state { database, Message, Note, State }
 import ./paging { Page, Wanted }
 import ./refusals
@@ -23,6 +22,7 @@ pub fn add_routes(edit router: http.Router<Text>) {
 
 const max_marks = 50
 
+data PlaceView is Json { spot: Spot, word: Text, symbol: Text? }
 data ClashView is Json { exception: PlaceView, examples: List<PlaceView> }
 
 data NoteView is Json {
@@ -32,6 +32,10 @@ data NoteView is Json {
   description: Description,
   examples: List<PlaceView>,
   exceptions: List<PlaceView>,
+}
+
+fn place_view(place: Place) -> PlaceView {
+  PlaceView { spot: place.spot, word: place.word, symbol: place.description.sound.symbol }
 }
 
 fn note_view(id: Str, note: Note) -> NoteView {

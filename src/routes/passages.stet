@@ -6,7 +6,7 @@ import server/verbs { Verbs }
 import /src/access { Viewer }
 import /src/diction/lyrics { Ordinal }
 import /src/diction/repertoire { Assignment }
-import /src/diction/travel { ShownNote, TravelingNote }
+import /src/diction/travel { NotedPlace, TravelingNote }
 import /src/state { database, Piece, State }
 import ./paging { Page, Wanted }
 
@@ -16,7 +16,9 @@ pub fn add_routes(edit router: http.Router<Text>) {
 }
 
 data PerformanceView { id: Text, title: Text, starts_at: Moment }
+data NoteText { id: Text, text: Text }
 
+// A note's text is sent once, however many places in the line have it.
 data Passage is Json {
   piece: Text,
   title: Text,
@@ -24,7 +26,8 @@ data Passage is Json {
   line: Int,
   text: Text,
   ipa: Text,
-  notes: List<ShownNote>,
+  places: List<NotedPlace>,
+  notes: List<NoteText>,
 }
 
 fn for_student(
@@ -68,7 +71,7 @@ fn traveling_note(state: State, viewer: Viewer, id: Str) -> TravelingNote {
 // promptly. The unit is one comparison of a note with a sound.
 const work_per_page = 50_000_000
 const work_to_describe_sound = 100
-const work_to_show_place = 5_000
+const work_to_show_note = 5_000
 
 fn find_page(
   state: State,
@@ -83,15 +86,15 @@ fn find_page(
     piece = viewer.piece(state, assignment.piece)
     first_line = if index == 0 { resumed_line } else { 1 }
     for line in first_line..=piece.lyrics.lines.size {
-      shown = travel.notes_in_line(piece.lyrics, assignment.piece, line, notes)
+      shown = travel.noted_places(piece.lyrics, assignment.piece, line, notes)
       is_full = items.size == wanted.limit and not shown.is_empty()
       if is_full or work >= work_per_page {
         return Page { items, next: "{assignment.piece}.{line}" }
       }
 
       work += piece.lyrics.lines[line - 1].ipa.char_count() * (work_to_describe_sound + notes.size)
-      work += shown.sum(note => note.places.size) * work_to_show_place
-      if not shown.is_empty() { items.push(passage(assignment, piece, line, shown)) }
+      work += shown.sum(place => place.notes.size) * work_to_show_note
+      if not shown.is_empty() { items.push(passage(assignment, piece, line, shown, notes)) }
     }
   }
 
@@ -115,8 +118,15 @@ fn passage(
   assignment: Assignment,
   piece: Piece,
   line: Ordinal,
-  take notes: List<ShownNote>,
+  take places: List<NotedPlace>,
+  all_notes: [TravelingNote],
 ) -> Passage {
+  ids = Set.of(places.flat_map(place => place.notes))
+  var notes = List<NoteText>()
+  for note in all_notes {
+    if ids.has(note.id) { notes.push(NoteText { id: note.id, text: note.text }) }
+  }
+
   sung = piece.lyrics.lines[line - 1]
   Passage {
     piece: assignment.piece,
@@ -129,6 +139,7 @@ fn passage(
     line,
     text: sung.text,
     ipa: sung.ipa,
+    places,
     notes,
   }
 }

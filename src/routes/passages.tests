@@ -6,7 +6,7 @@ with scenarios
 // Lists each passage as its piece's title, its line and the words that have notes.
 fn outline(reply: Reply) -> List<Text> {
   json.decode<Page<Passage>>(reply.body).items.map(found => {
-    words = found.notes.flat_map(note => note.places.map(place => place.word))
+    words = found.places.map(place => place.word)
     "{found.title} {found.line}: {words.join(" ")}"
   })
 }
@@ -33,6 +33,23 @@ test "a note travels to each student's own pieces, in its own language" {
 
     expect studio.coach.delete("{studio.path}/notes/{note}").status() == 204
     expect seen_by(sam).is_empty()
+  })
+}
+
+test "each place names its notes, and a passage has just those notes' texts" {
+  with_server(() => {
+    studio = open_studio("cora")
+    sam = studio.enroll("sam")
+    source = studio.add_piece("Source", ["ich Pech = ʔɪç pɛç"])
+    narrow = studio.add_note("Narrow", [spot(source, 1, 3)]).text_at("id")
+    wide = studio.add_note("Wide", [spot(source, 1, 3), spot(source, 2, 3)]).text_at("id")
+    expect studio.add_note("Elsewhere", [spot(source, 1, 1)]).status() == 201
+
+    sam.learn(studio.add_piece("Lied", ["dich Blech = dɪç blɛç"]))
+    found = json.decode<Page<Passage>>(sam.client.get("{sam.path}/passages").body).items[0]
+    expect found.places.map(place => place.notes) == [[narrow, wide], [wide]]
+    expect found.notes
+      == [NoteText { id: narrow, text: "Narrow" }, NoteText { id: wide, text: "Wide" }]
   })
 }
 

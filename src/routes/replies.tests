@@ -44,9 +44,10 @@ fn expect_hidden_from(make_outsider: fn(Studio, Student) -> TestClient) {
       () => sam.client.post("{sam.path}/replies", reply_json(note, "lisp")),
     )
 
-    // The test makes up every other request, but it can't write IPA.
+    // The test makes up every other request, but not these two.
     song = studio.get("/pieces").text_at("items.0.id")
     _ = outsider.put("{studio.path}/pieces/{song}", piece_json("Lied", ["ich = ʔɪç"]))
+    _ = Student { client: outsider, path: sam.path }.schedule("2027-04-01T19:30:00Z", [song])
   })
 }
 
