@@ -1,4 +1,4 @@
-// Checks that the built server keeps its data on a real disk, and stops cleanly.
+// Runs the built server with the largest repertoire and the most notes, on a real disk.
 import exec
 import json { Json }
 import settings
@@ -8,6 +8,12 @@ import web
 data Login is Json { name: Text, password: Text }
 data Joined is Json { token: Text }
 data Created is Json { id: Text }
+data Invitation is Json { code: Text }
+data Line is Json { text: Text, ipa: Text }
+data Spot is Json { piece: Text, line: Int = 1, word: Int = 1, sound: Int }
+data Place { notes: List<Text> }
+data Passage { piece: Text, places: List<Place> }
+data Passages is Json { items: List<Passage>, next: Text? }
 
 // Starts the server, and waits until it says that it's ready.
 fn start() -> exec.Child {
@@ -18,19 +24,60 @@ fn start() -> exec.Child {
   server
 }
 
-fn main() {
-  url = settings.url("URL") else panic("URL isn't set")
-  var api = web.Client { site: web.site(url) }, server = start()
-  login = Login { name: "ann", password: "a long password" }
+fn join(url: Url, name: Str) -> web.Client {
+  var api = web.Client { site: web.site(url) }
+  login = Login { name, password: "a long password" }
   token = api.post_json<Joined>("/join", json.encode(login)).token
   api.auth = web.bearer_from_secret(copy token, url)
-  studio = api.post_json<Created>("/studios", json.object().put("name", "Lieder").finish())
-  if studio.id.is_empty() { panic("the studio has no id") }
+  api
+}
 
-  // The account is really on the disk.
+// Adds 200 pieces of 5,000 sounds each.
+fn add_pieces(coach: web.Client, studio: Str) -> List<Text> {
+  lines = List.filled(20, Line { text: "ä".repeat(300), ipa: "ai".repeat(125) })
+  piece = json.object().put("title", "Vocalise").put("language", "de").put("lines", lines).finish()
+  List.filled_by(200, _ => coach.post_json<Created>("/studios/{studio}/pieces", piece).id)
+}
+
+// Adds 1,000 notes of 50 marks each, which reach every sound of every piece.
+fn add_notes(coach: web.Client, studio: Str, piece: Str) {
+  note = json.object()
+    .put("text", "ä".repeat(2_000))
+    .put("spot", Spot { piece, sound: 250 })
+    .put("examples", List.filled_by(49, index => Spot { piece, sound: index + 1 }))
+    .finish()
+  for _ in 0..1_000 {
+    _ = coach.post_json<Created>("/studios/{studio}/notes", note)
+  }
+}
+
+fn main() {
+  url = settings.url("URL") else panic("URL isn't set")
+  var server = start()
+  (coach, sam) = (join(url, "cora"), join(url, "sam"))
+  studio = coach.post_json<Created>("/studios", json.object().put("name", "Lieder").finish()).id
+  invitation = coach.post_json<Invitation>("/studios/{studio}/invitations", json.object().finish())
+  student = sam.post_json<Created>("/studios/{studio}/students", json.encode(invitation)).id
+  pieces = add_pieces(coach, studio)
+  add_notes(coach, studio, pieces[0])
+
+  // Each performance is earlier than the one before it, so the last program comes first.
+  for number in 0..4 {
+    performance = json.object()
+      .put("title", "Recital")
+      .put("starts_at", "{2999 - number}-01-01T19:00:00Z")
+      .put("program", pieces[number * 50..][..50])
+      .finish()
+    _ = sam.post_json<Created>("/studios/{studio}/students/{student}/performances", performance)
+  }
+
   _ = exec.stop(server, :kill, 0s)
   server = start()
-  _ = api.post_json<Joined>("/login", json.encode(login))
+  page = sam.get_json<Passages>("/studios/{studio}/students/{student}/passages?limit=200")
+  first = page.items[0]
+  if first.piece != pieces[150] { panic("the next performance isn't first") }
+  if first.places.sum(place => place.notes.size) != 250 * 1_000 { panic("notes are missing") }
+  if page.next is none { panic("the other passages are missing") }
 
   // On Windows, :term is a kill.
   stopped = exec.stop(server, :term, 10s)

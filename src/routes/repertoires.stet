@@ -79,7 +79,8 @@ fn drop_piece(
   })
 }
 
-type Program = List<Text> where 1 <= it.size <= max_pieces
+// Deleting a piece rewrites every student who has it, and their programs have to fit in one change.
+type Program = List<Text> where 1 <= it.size <= 50
 data NewPerformance is Json { title: Title, starts_at: Moment, program: Program }
 
 fn schedule(

@@ -41,14 +41,15 @@ test "a deleted piece is on no program, even if it's being scheduled at that mom
   })
 }
 
-test "a student can have 200 pieces and 50 performances" {
+test "a student can have 200 pieces and 50 performances of 50 pieces" {
   with_server(() => {
     studio = open_studio("cora")
     sam = studio.enroll("sam")
     songs = List.filled_by(201, _ => studio.add_piece("Lied", ["ich = ʔɪç"]))
-    expect sam.schedule(april, songs[..200]).status() == 201
+    expect sam.schedule(april, songs[..51]).status() == 400
+    for program in songs[..200].chunks(50) { expect sam.schedule(april, program).status() == 201 }
     expect sam.schedule(april, songs[200..]).text_at("error") == "too_many"
-    for _ in 1..50 { expect sam.schedule(april, songs[..1]).status() == 201 }
+    for _ in 4..50 { expect sam.schedule(april, songs[..1]).status() == 201 }
     expect sam.schedule(april, songs[..1]).text_at("error") == "too_many"
   })
 }
