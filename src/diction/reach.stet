@@ -117,7 +117,7 @@ pub fn Reach.includes(self, place: Place) -> Bool {
 
   // The description already leaves the exceptions out. Testing their spots too keeps them out if
   // a later release describes their sounds differently.
-  @description.fits(place.description)
-    and place.language == @marks.language()
+  place.language == @marks.language()
+    and @description.fits(place.description)
     and not @marks.exceptions.any(exception => exception.spot == place.spot)
 }
