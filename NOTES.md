@@ -16,3 +16,31 @@
 5. As a student, I see a note at every matching place in my own pieces, and nowhere else.
 6. The passages for my next performance come first.
 7. Only my coach and I can see my replies.
+
+## Other rules
+- Any member can open one studio, and can study in any number of other people's.
+- An invitation works once, for seven days. Deleting invitations withdraws all that are open.
+- Languages match only if their tags are equal, so `la`, `la-va` and `lat` are three languages.
+  Tags have to be in lower case.
+- A syllable with no stress mark is unstressed, even in a word of one syllable.
+- A consonant between two vowels in one syllable is refused, as a forgotten dot.
+- A tied sound takes its qualities from its first letter, except that a plosive tied to a fricative
+  is an affricate. A mark on either letter applies to the whole sound.
+- A mark in another language than the note's is refused with 422, even if it's an exception.
+- The spot that a note was posted on is its first example, and can't be unmarked.
+- A piece can't be deleted while a note marks it, or revised so that a marked spot's number, word,
+  sound, surroundings or language would change.
+- Deleting a piece takes it out of every repertoire, and dropping one takes it off that student's
+  programs. Scheduling a performance adds its pieces to the repertoire.
+- A performance is upcoming until it starts. Its pieces go in program order, and of two at the same
+  time, the one that was scheduled first goes first. Other pieces follow in the order of adding.
+- If the order changes between two pages of passages, a piece may be skipped or repeated.
+- The coach can write in a student's replies, and either of the two can delete one. They're listed
+  newest first. A student can still reply to a note that no longer reaches their pieces.
+- Replies are deleted with their note, or when their student leaves. A coach who closes her account
+  deletes her whole studio.
+- A studio can have 200 students, 200 open invitations, 1,000 pieces and 1,000 notes.
+- A piece can have 500 lines of 300 characters, and 5,000 sounds. A request can have 128 KiB.
+- A note can have 50 marks. A note or a reply can have 2,000 characters, and a title 200.
+- In each studio, a student can have 200 pieces, 50 performances of 50 pieces, and 1,000 replies, of
+  which 50 can be to one note.

@@ -1,4 +1,136 @@
 # Diction Notes That Travel
 
 An HTTP service that carries a diction coach's note on one sung word to every place in each
-student's repertoire where the same sounds occur. SPEC.md describes it.
+student's repertoire where the same sounds occur. She stores lyrics with their IPA, posts a note on
+one spot, and marks other spots as examples or exceptions. The service finds the narrowest
+description of sound and surroundings that fits her examples, and shows the note wherever it fits.
+
+## Running it
+
+    stet build
+    tmp/main
+
+It listens on `HOST` (127.0.0.1) and `PORT` (8080), and keeps its data in `DATA` (data/). If it's
+reached by a domain name, list that in `HOSTS`.
+
+## A first note
+
+```sh
+api=http://127.0.0.1:8080
+get() { curl -s "$api$2" -H "Authorization: Bearer $1"; echo; }
+post() { curl -s "$api$2" -H "Authorization: Bearer $1" --json "$3"; echo; }
+field() { sed -E "s/.*\"$1\":\"([^\"]*)\".*/\1/"; }
+
+# Cora opens a studio, and Sam enrolls with a code that she gives him.
+cora=$(curl -s $api/join --json '{"name":"cora","password":"a long password"}' | field token)
+sam=$(curl -s $api/join --json '{"name":"sam","password":"another long one"}' | field token)
+studio=/studios/$(post $cora /studios '{"name":"Lieder"}' | field id)
+code=$(post $cora $studio/invitations '{}' | field code)
+student=$studio/students/$(post $sam $studio/students '{"code":"'$code'"}' | field id)
+
+# She stores two songs, and he will perform the second.
+first=$(post $cora $studio/pieces '{"title":"Ich grolle nicht","language":"de",
+  "lines":[{"text":"Ich grolle nicht","ipa":"ʔɪç ˈɡrɔ.lə nɪçt"}]}' | field id)
+second=$(post $cora $studio/pieces '{"title":"Zärtliche Liebe","language":"de",
+  "lines":[{"text":"so wie du mich","ipa":"zoː viː duː mɪç"}]}' | field id)
+post $sam $student/performances \
+  '{"title":"Recital","starts_at":"2030-05-01T19:30:00+02:00","program":["'$second'"]}'
+
+# Her note on the ç of "Ich" reaches him at "mich", and he replies.
+note=$(post $cora $studio/notes '{"text":"Keep it forward, not sh.",
+  "spot":{"piece":"'$first'","line":1,"word":1,"sound":3}}' | field id)
+get $sam $student/passages
+post $sam $student/replies '{"note":"'$note'","text":"I lose it when I sing softly."}'
+
+# Nothing tells the two spots apart, so making "mich" an exception is a clash with "Ich".
+curl -s -X PATCH $api$studio/notes/$note -H "Authorization: Bearer $cora" \
+  --json '{"add_exceptions":[{"piece":"'$second'","line":1,"word":4,"sound":3}]}'
+```
+
+## Lyrics, spots and descriptions
+
+A line has its `text` and its `ipa`, with the same number of words, separated by spaces. In the IPA:
+
+| Write | For |
+|-|-|
+| `.` | A break between syllables |
+| `ˈ` (or `'`) and `ˌ` | The start of a syllable with primary or secondary stress |
+| `t͡s`, `a͡ɪ` | Two letters that are one sound |
+| `aː` (or `a:`), `ɔ̃`, `tʲ`, `ɪ̯`, `n̩` | Marks, which belong to the sound before them |
+| `lez‿a.mi` | Two words that are linked, so that their sounds are neighbors |
+
+A *spot* is one sound: `{piece, line, word, sound}`, counted from 1. Reading a piece shows every
+sound's numbers.
+
+A *description* has all that the examples share, out of these:
+- For the sound and each of its two neighbors: its symbol, its letter, whether it's a vowel, its
+  articulation and manner or its height and backness, and qualities such as voicing and length.
+- The syllable's stress, and the sound's position in its syllable and its word.
+
+So one example reaches only the same three sounds in the same position, and more examples widen
+that. The ends of "Tod" and "Lob" give "a voiceless plosive that ends a word after oː".
+
+## Routes
+
+`POST /join` and `POST /login` take `{name, password}`, and return the bearer token that the routes
+below need. `POST /logout` ends a session, and `DELETE /me` closes the account. `POST /studios` opens
+your studio with a `{name}`, and `GET /studios` lists those that you coach or study in.
+
+These are under `/studios/:studio`:
+
+| Route | Who | Body |
+|-|-|-|
+| `POST`, `DELETE /invitations` | coach | |
+| `POST /students` | anyone with a code | `{code}` |
+| `GET /students` | coach | |
+| `GET /pieces`, `GET /pieces/:piece` | coach, students | |
+| `POST /pieces`, `PUT /pieces/:piece` | coach | `{title, language, lines}` |
+| `DELETE /pieces/:piece` | coach | |
+| `POST /notes` | coach | `{text, spot, examples?, exceptions?}` |
+| `PATCH /notes/:note` | coach | `{text?, unmark?, add_examples?, add_exceptions?}` |
+| `GET /notes`, and `GET`, `DELETE /notes/:note` | coach | |
+| `GET /notes/:note/passages` | coach | |
+| `GET /replies` | coach | |
+| `DELETE /replies/:reply` | coach, that student | |
+
+These are under `/studios/:studio/students/:student`, for that student and the coach. `GET` on that
+path shows the repertoire, and `DELETE` ends the enrollment.
+
+| Route | Body |
+|-|-|
+| `GET /passages` | |
+| `PUT`, `DELETE /pieces/:piece` | |
+| `POST /performances` | `{title, starts_at, program}` |
+| `DELETE /performances/:performance` | |
+| `GET`, `POST /replies` | `{note, text}` |
+
+A list takes `?limit=` and `?from=`, and returns `{items, next}`. Pass `next` as `from` until it's
+null: in a very large studio, a page of passages can be short or even empty.
+
+An error is `{error, message}`. A clash is a 409 whose `error` is `clash`, and whose `detail` lists
+each `exception` that can't be kept out, with the `examples` that bring it in.
+
+## What's checked
+
+**Proved**, of the functions that the routes call:
+- A note is never put at one of its exceptions, or in lyrics of another language than its examples.
+  At any other place, it appears just when its description fits.
+- The description fits every example, and no narrower one does.
+- Marks in one language are refused just when no description fits them. Then every exception that
+  can't be kept out is named, with examples that really do bring it in.
+- The practice order has a student's pieces and no others, sorted by their next performance.
+- A stored reply is only handed to its student or the studio's coach. This trusts the server
+  library's sign-in and store.
+
+**Checked on every save:** who may change each row, that a repertoire has only its studio's pieces,
+and that lyrics don't change under a mark.
+
+**Only tested:** reading IPA and describing each place from it, that a clash names no needless
+example, the walk through a student's lines and pages, and the routes themselves, including limits,
+simultaneous requests, crashes, and that others can't even tell that a student has replied.
+
+## The code
+
+src/diction/ has the phonetics and the matching, with no input or output. src/routes/ has the HTTP
+API, src/access.stet says who may do what, and src/state.stet has the stored data and its rules.
+NOTES.md has the open questions, the smaller rules and the limits.

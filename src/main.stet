@@ -1,5 +1,10 @@
 // A service that carries a diction coach's notes to the matching places in her students' pieces.
-// routes/ has the HTTP API, and state.stet has the stored data.
+//
+// What must never happen, and what stops it:
+// - A note appears at an exception or in another language. The claims in diction/reach.stet and
+//   diction/travel.stet rule that out, and `State.rules` keeps lyrics from changing under a mark.
+// - Marks that clash are saved. A note holds a `Reach`, which can't be made from those.
+// - A third person reads a student's reply. The claims below and in access.stet rule that out.
 
 import cores
 import settings
