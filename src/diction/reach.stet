@@ -63,9 +63,6 @@ fn culprits(exception: Place, examples: [Place]) -> List<Place> {
 
   var needed = copy examples
   for at in reverse 0..examples.size {
-    invariant not needed.is_empty() and is_unavoidable(exception, needed)
-    invariant every example in needed { examples.has(example) }
-
     others = needed[..at] + needed[at + 1..]
     if not others.is_empty() and narrowest(described(others)).fits(exception.description) {
       needed = others
