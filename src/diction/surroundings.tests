@@ -58,3 +58,53 @@ test "another example widens the description" {
   expect descriptions.narrowest(examples).fits(at("ʔɛç", 1, 3))
   expect not descriptions.narrowest(examples).fits(at("dʊç", 1, 3))
 }
+
+// Expects `marked` to be classed as `plain` is, apart from its symbol and what `change` sets.
+fn expect_marked(plain: Str, marked: Str, change: fn(edit SoundClass)) {
+  var expected = SoundClass { ..class_of(plain), symbol: marked }
+  change(edit expected)
+  expect class_of(marked) == expected
+}
+
+test "a mark changes its own quality, and no other" {
+  expect_marked("e", "eː", class => class.is_long = true)
+  expect_marked("l", "lː", class => class.is_long = true)
+  expect_marked("ɛ", "ɛ\u{303}", class => class.is_nasal = true)
+  expect_marked("w", "w\u{303}", class => class.is_nasal = true)
+  expect_marked("ɑ", "ɑ˞", class => class.is_rhotic = true)
+  expect_marked("n", "nʲ", class => class.is_palatalized = true)
+  expect_marked("k", "kʰ", class => class.is_aspirated = true)
+  expect_marked("d", "d\u{32a}", class => class.articulation = :dental)
+  expect_marked("s", "s\u{32c}", class => class.is_voiced = true)
+  for voiceless in ["ɡ\u{325}", "ɡ\u{30a}"] {
+    expect_marked("ɡ", voiceless, class => class.is_voiced = false)
+  }
+
+  for syllabic in ["ŋ\u{329}", "ŋ\u{30d}"] {
+    expect_marked("ŋ", syllabic, class => class.is_syllabic = true)
+  }
+
+  for glide in ["y\u{32f}", "y\u{311}"] {
+    expect_marked("y", glide, class => class.is_syllabic = false)
+  }
+
+  for other in ["kʷ", "kˑ", "kⁿ", "kᵊ", "kᶣ", "k\u{31a}"] {
+    expect_marked("k", other, _ => {})
+  }
+}
+
+test "a tied sound has its first letter's qualities, and the marks of both" {
+  for (first, tied) in [("p", "p͡f"), ("t", "t͡s"), ("d", "d͡ʒ")] {
+    expect class_of(tied)
+      == SoundClass { ..class_of(first), symbol: tied, letter: tied, manner: :affricate }
+  }
+
+  for (first, tied) in [("k", "k͡p"), ("n", "n͡z"), ("ʃ", "ʃ͡x")] {
+    expect class_of(tied) == SoundClass { ..class_of(first), symbol: tied, letter: tied }
+  }
+
+  expect class_of("ɔ͡ɪ")
+    == SoundClass { ..class_of("ɔ"), symbol: "ɔ͡ɪ", letter: "ɔ͡ɪ", is_diphthong: true }
+  expect_marked("t͡s", "t͡sʲ", class => class.is_palatalized = true)
+  expect class_of("tʲ͡s") == class_of("t͡sʲ")
+}
