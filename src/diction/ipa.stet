@@ -10,6 +10,8 @@ pub type Stress = primary | secondary | unstressed
 pub data Syllable { stress: Stress = :unstressed, sounds: List<Sound> = [] }
 pub data Word { syllables: List<Syllable>, is_linked_to_next: Bool = false }
 
+pub spec fn Word.sounds(self) -> [Sound] { @syllables.flat_map(syllable => syllable.sounds) }
+
 pub type Invalid = unknown_symbol(Char) | stray_mark | empty_syllable | undivided_syllables
 
 const tie_bar: Char = '\u{361}'

@@ -62,9 +62,35 @@ pub fn Lyrics.places(self, piece: Str, line: Ordinal) -> List<Place> {
     place.language == @language and place.spot.piece == piece and place.spot.line == line
   }
 
+  // Every sound of the line's IPA has a place, which has that sound's description.
+  spec sung = @lines[line - 1].words()
+  claim every word in 0..sung.size {
+    every sound, description in surroundings.describe_word(sung, word) {
+      any place in result {
+        place.spot.word == word + 1
+          and place.spot.sound == sound + 1
+          and place.description == description
+      }
+    }
+  }
+
+  // There are no other places.
+  claim every place in result {
+    place.spot.word <= sung.size
+      and surroundings.describe_word(sung, place.spot.word - 1).get(place.spot.sound - 1)
+        == place.description
+  }
+
+  // They're in the order that they're sung, so no spot comes twice.
+  claim every later in 0..result.size {
+    every earlier in 0..later { is_sung_before(result[earlier].spot, result[later].spot) }
+  }
+
   words = @lines[line - 1].words()
+  written = written_words(@lines[line - 1].text)
   var places = List<Place>()
-  for word_index, word in written_words(@lines[line - 1].text) {
+  for word_index in 0..words.size {
+    word = written[word_index]
     for sound_index, description in take surroundings.describe_word(words, word_index) {
       spot = Spot { piece, line, word: word_index + 1, sound: sound_index + 1 }
       places.push(Place { spot, language: @language, word, description })
@@ -74,8 +100,16 @@ pub fn Lyrics.places(self, piece: Str, line: Ordinal) -> List<Place> {
   places
 }
 
+spec fn is_sung_before(first: Spot, second: Spot) -> Bool {
+  first.word < second.word or (first.word == second.word and first.sound < second.sound)
+}
+
 pub fn Lyrics.place_at(self, spot: Spot) -> Place? {
   claim if result is some(place) { place.spot == spot and place.language == @language }
+  claim if result is some(place) { @places(spot.piece, spot.line).has(place) }
+  claim if result is none and spot.line <= @lines.size {
+    every place in @places(spot.piece, spot.line) { place.spot != spot }
+  }
 
   if spot.line > @lines.size { return none }
   @places(spot.piece, spot.line).first_where(place => place.spot == spot)

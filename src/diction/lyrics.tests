@@ -11,6 +11,12 @@ test "each sound of a line is a place in its written word" {
   expect sample().lines[1].sound_count() == 10
 }
 
+test "the longest line has a place for each of its words" {
+  longest = "a ".repeat(150)
+  places = Lyrics { language: "it", lines: [Line(longest, longest)] }.places("p", 1)
+  expect places.map(place => Int(place.spot.word)) == List.filled_by(150, index => index + 1)
+}
+
 test "a spot is found only if the lyrics have it" {
   spot = Spot { piece: "p", line: 2, word: 2, sound: 3 }
   expect sample().place_at(spot)?.description.sound.symbol == "i"

@@ -19,6 +19,12 @@ test "a syllable has an onset, a nucleus and a coda" {
   expect parts == [:onset, :onset, :nucleus, :nucleus, :coda, :onset, :nucleus, :coda]
 }
 
+test "a glide is in the nucleus, and a word with no vowel is all onset" {
+  parts = describe_word(ipa.parse("t͡si̯oːns"), 0).filter_map(sound => sound.syllable_part)
+  expect parts == [:onset, :nucleus, :nucleus, :coda, :coda]
+  expect describe_word(ipa.parse("pst"), 0).all(sound => sound.syllable_part == :onset)
+}
+
 test "surroundings stop at a word's edge, unless the words are linked" {
   expect at("lez a.mi", 1, 3).followed_by == edge and at("lez a.mi", 2, 1).preceded_by == edge
   expect at("lez‿a.mi", 1, 3).followed_by.symbol == "a" and at("lez‿a.mi", 1, 3).ends_word == true
