@@ -23,7 +23,35 @@ pub fn noted_places(
     }
   }
 
+  // A note is at every place that it matches, and nowhere else.
+  claim every place in lyrics.places(piece, line) {
+    every note in notes {
+      if matches(note, place) {
+        any noted in result { noted.spot == place.spot and noted.notes.has(note.id) }
+      }
+    }
+  }
+
+  claim every noted in result {
+    any place in lyrics.places(piece, line) { is_shown_as(noted, place, notes) }
+  }
+
   lyrics.places(piece, line).filter_map(place => with_notes(place, notes))
+}
+
+spec fn matches(note: TravelingNote, place: Place) -> Bool {
+  is_in_bounds(note, place.language, place.spot) and note.reach.description.fits(place.description)
+}
+
+// It names the place, and lists at least one note, all of which match there.
+spec fn is_shown_as(noted: NotedPlace, place: Place, notes: [TravelingNote]) -> Bool {
+  noted.spot == place.spot
+    and noted.word == place.word
+    and noted.symbol == place.description.sound.symbol
+    and noted.notes.size > 0
+    and every id in noted.notes {
+      any note in notes { note.id == id and matches(note, place) }
+    }
 }
 
 // The spot is in the language of the note's examples, and isn't one of its exceptions.
@@ -42,6 +70,8 @@ fn with_notes(place: Place, notes: [TravelingNote]) -> NotedPlace? {
       any note in notes { note.id == id and note.reach.includes(place) }
     }
   }
+
+  claim if result is some(noted) { is_shown_as(noted, place, notes) }
 
   var ids = List<Text>()
   for note in notes {
