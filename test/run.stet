@@ -12,7 +12,7 @@ data Invitation is Json { code: Text }
 data Line is Json { text: Text, ipa: Text }
 data Spot is Json { piece: Text, line: Int = 1, word: Int = 1, sound: Int }
 data Place { notes: List<Text> }
-data Passage { piece: Text, places: List<Place> }
+data Passage { piece: Text, line: Int, places: List<Place> }
 data Passages is Json { items: List<Passage>, next: Text? }
 
 // Starts the server, and waits until it says that it's ready.
@@ -51,6 +51,21 @@ fn add_notes(coach: web.Client, studio: Str, piece: Str) {
   }
 }
 
+// Each line here is more than a page's work. This follows the pages on into the second piece.
+fn check_pages(sam: web.Client, studio: Str, student: Str, next_program: [Text]) {
+  var cursor = ""
+  for number in 0..22 {
+    page = sam.get_json<Passages>(
+      "/studios/{studio}/students/{student}/passages?limit=200&from={cursor}"
+    )
+    [found] = page.items else panic("a page didn't end after one line")
+    if found.piece != next_program[number / 20] { panic("the next performance isn't first") }
+    if found.line != number % 20 + 1 { panic("a passage is missing") }
+    if found.places.sum(place => place.notes.size) != 250 * 1_000 { panic("notes are missing") }
+    cursor = page.next else panic("the other passages are missing")
+  }
+}
+
 fn main() {
   url = settings.url("URL") else panic("URL isn't set")
   var server = start()
@@ -73,11 +88,7 @@ fn main() {
 
   _ = exec.stop(server, :kill, 0s)
   server = start()
-  page = sam.get_json<Passages>("/studios/{studio}/students/{student}/passages?limit=200")
-  first = page.items[0]
-  if first.piece != pieces[150] { panic("the next performance isn't first") }
-  if first.places.sum(place => place.notes.size) != 250 * 1_000 { panic("notes are missing") }
-  if page.next is none { panic("the other passages are missing") }
+  check_pages(sam, studio, student, pieces[150..])
 
   // On Windows, :term is a kill.
   stopped = exec.stop(server, :term, 10s)

@@ -8,7 +8,7 @@ import /src/diction/lyrics { Ordinal }
 import /src/diction/repertoire { Assignment }
 import /src/diction/travel { NotedPlace, TravelingNote }
 import /src/state { database, Piece, State }
-import ./paging { Page, Wanted }
+import ./paging { Page, PageSize, Wanted }
 
 pub fn add_routes(edit router: http.Router<Text>) {
   router.read("GET /studios/:studio/students/:student/passages", for_student)
@@ -41,8 +41,7 @@ fn for_student(
   database.read(request, state => {
     viewer = access.viewer_for(state, caller, studio)
     order = viewer.student(state, student).repertoire.practice_order(now)
-    notes = state.notes.keys_in(:under(studio)).map(((_, id)) => traveling_note(state, viewer, id))
-    find_page(state, viewer, order, notes, wanted)
+    find_page(state, viewer, order, studio_notes(state, viewer, studio), wanted)
   })
 }
 
@@ -60,6 +59,16 @@ fn for_note(
       .map(((_, piece)) => Assignment { piece, performance: none })
     find_page(state, coach, library, [traveling_note(state, coach, note)], wanted)
   })
+}
+
+fn studio_notes(state: State, viewer: Viewer, studio: Str) -> List<TravelingNote> {
+  claim if succeeds {
+    every id: Text {
+      if state.notes.has((studio, id)) { result.has(traveling_note(state, viewer, id)) }
+    }
+  }
+
+  state.notes.keys_in(:under(studio)).map(((_, id)) => traveling_note(state, viewer, id))
 }
 
 fn traveling_note(state: State, viewer: Viewer, id: Str) -> TravelingNote {
@@ -80,35 +89,153 @@ fn find_page(
   notes: [TravelingNote],
   wanted: Wanted,
 ) -> Page<Passage> {
-  (skipped, resumed_line) = read_cursor(wanted.from, order)
-  var items = List<Passage>(), work = 0
-  for index, assignment in order[skipped..] {
+  // The next page starts just where this one ends.
+  claim if succeeds and has_no_repeats(order) {
+    start = read_cursor(wanted.from, order)
+    walked = walk(state, viewer, order, notes, start, wanted.limit)
+    result.items == walked.passages and match result.next {
+      some(cursor) => read_cursor(cursor, order) == walked.end
+      none => walked.end.index == order.size
+    }
+  }
+
+  start = read_cursor(wanted.from, order)
+  Stretch { passages, end } = take walk(state, viewer, order, notes, start, wanted.limit)
+  Page {
+    items: passages,
+    next: if end.index == order.size { none } else { write_cursor(end, order) },
+  }
+}
+
+// A piece's index in the order, and a line of that piece.
+data Position { index: Size, line: Ordinal }
+
+// The passages before `end`, whose index is the order's size if there are no more.
+data Stretch { passages: List<Passage>, end: Position }
+
+fn walk(
+  state: State,
+  viewer: Viewer,
+  order: [Assignment],
+  notes: [TravelingNote],
+  start: Position,
+  limit: PageSize,
+) -> Stretch {
+  claim if succeeds {
+    result.end.index <= order.size and result.passages.size <= limit
+  }
+
+  // A page always moves on from its start, so paging comes to an end.
+  claim if succeeds {
+    result.end.index == order.size or is_between(start, start.index, start.line, result.end)
+  }
+
+  // Each line from the start to the end is a passage if it has notes.
+  claim if succeeds {
+    every index, assignment in order {
+      if start.index <= index <= result.end.index {
+        piece = viewer.piece(state, assignment.piece)
+        every line in 1..=piece.lyrics.lines.size {
+          if is_between(start, index, line, result.end) {
+            shown = travel.noted_places(piece.lyrics, assignment.piece, line, notes)
+            shown.is_empty() or has_passage(result.passages, assignment.piece, line, shown)
+          }
+        }
+      }
+    }
+  }
+
+  // There are no other passages.
+  claim if succeeds {
+    every found in result.passages {
+      any index, assignment in order {
+        assignment.piece == found.piece and is_between(start, index, found.line, result.end)
+      }
+    }
+  }
+
+  claim if succeeds {
+    every found in result.passages {
+      sung = viewer.piece(state, found.piece).lyrics
+      1 <= found.line <= sung.lines.size
+        and found.places == travel.noted_places(sung, found.piece, found.line, notes)
+        and not found.places.is_empty()
+    }
+  }
+
+  claim if succeeds and has_no_repeats(order) { follows_order(result.passages, order) }
+
+  var passages = List<Passage>(), work = 0
+  for index in start.index..order.size {
+    assignment = order[index]
     piece = viewer.piece(state, assignment.piece)
-    first_line = if index == 0 { resumed_line } else { 1 }
-    for line in first_line..=piece.lyrics.lines.size {
+    first_line = if index == start.index { start.line } else { 1 }
+    for line in first_line..piece.lyrics.lines.size + 1 {
       shown = travel.noted_places(piece.lyrics, assignment.piece, line, notes)
-      is_full = items.size == wanted.limit and not shown.is_empty()
+      is_full = passages.size == limit and not shown.is_empty()
       if is_full or work >= work_per_page {
-        return Page { items, next: "{assignment.piece}.{line}" }
+        return Stretch { passages, end: Position { index, line } }
       }
 
       work += piece.lyrics.lines[line - 1].ipa.char_count() * (work_to_describe_sound + notes.size)
       work += shown.sum(place => place.notes.size) * work_to_show_note
-      if not shown.is_empty() { items.push(passage(assignment, piece, line, shown, notes)) }
+      if not shown.is_empty() {
+        passages.push(passage(assignment, piece, line, shown, notes))
+      }
     }
   }
 
-  Page { items, next: none }
+  Stretch { passages, end: Position { index: order.size, line: 1 } }
 }
 
-// Returns how many pieces come before the cursor, and the line that it's at.
-fn read_cursor(cursor: Str, order: [Assignment]) -> (Int, Ordinal) {
-  if cursor.is_empty() { return (0, 1) }
-  (piece, digits) = cursor.cut('.')
+spec fn is_between(start: Position, index: Int, line: Int, end: Position) -> Bool {
+  (start.index < index or (start.index == index and start.line <= line))
+    and (index < end.index or (index == end.index and line < end.line))
+}
+
+spec fn has_passage(passages: [Passage], piece: Str, line: Int, places: [NotedPlace]) -> Bool {
+  any found in passages {
+    found.piece == piece and found.line == line and found.places == places
+  }
+}
+
+// The pieces come as they do in the order, each with its lines from first to last.
+spec fn follows_order(passages: [Passage], order: [Assignment]) -> Bool {
+  every later in 0..passages.size {
+    every earlier in 0..later {
+      (first, second) = (passages[earlier], passages[later])
+      index_of(first.piece, order) < index_of(second.piece, order)
+        or (first.piece == second.piece and first.line < second.line)
+    }
+  }
+}
+
+spec fn index_of(piece: Str, order: [Assignment]) -> Int {
+  order.find_where(assignment => assignment.piece == piece) else order.size
+}
+
+spec fn has_no_repeats(order: [Assignment]) -> Bool {
+  every later in 0..order.size {
+    every earlier in 0..later { order[earlier].piece != order[later].piece }
+  }
+}
+
+fn write_cursor(position: Position, order: [Assignment]) -> Text {
+  require position.index < order.size
+  claim if has_no_repeats(order) { read_cursor(result, order) == position }
+
+  "{order[position.index].piece}.{position.line}"
+}
+
+fn read_cursor(cursor: Str, order: [Assignment]) -> Position {
+  claim if cursor.is_empty() { succeeds and result == Position { index: 0, line: 1 } }
+
+  if cursor.is_empty() { return Position { index: 0, line: 1 } }
+  (piece, digits) = cursor.cut_last('.')
   if order.find_where(assignment => assignment.piece == piece) is some(index)
       and digits?.to_int() is some(line)
       and line >= 1 {
-    return (index, line)
+    return Position { index, line }
   }
 
   fail error.bad_request("that cursor isn't in this list, so start again", code: "bad_cursor")
@@ -121,6 +248,19 @@ fn passage(
   take places: List<NotedPlace>,
   all_notes: [TravelingNote],
 ) -> Passage {
+  claim result.piece == assignment.piece and result.line == line and result.places == places
+
+  // It has the text of each note in its places, and of no other.
+  claim every note in all_notes {
+    if any place in places { place.notes.has(note.id) } {
+      result.notes.has(NoteText { id: note.id, text: note.text })
+    }
+  }
+
+  claim every shown in result.notes {
+    any place in places { place.notes.has(shown.id) }
+  }
+
   ids = Set.of(places.flat_map(place => place.notes))
   var notes = List<NoteText>()
   for note in all_notes {

@@ -97,3 +97,27 @@ test "pages of any size have each passage once" {
       == ["B 1: ich", "B 2: dich"]
   })
 }
+
+test "a page that ends early for its work loses no passage" {
+  with_server(() => {
+    studio = open_studio("cora")
+    sam = studio.enroll("sam")
+
+    // Showing 40 notes at each of this line's 250 sounds is all the work that a page may do.
+    heavy = "ai = {"ai".repeat(125)}"
+    (light, unnoted) = ("ai = ai", "m = m")
+    first = studio.add_piece("A", [heavy, light, heavy, unnoted, light, heavy])
+    for song in [first, studio.add_piece("B", [light, heavy, unnoted])] { sam.learn(song) }
+    examples = [1, 2, 250].map(sound => spot(first, 1, Ordinal(sound)))
+    for _ in 0..40 { expect studio.add_note("Legato", examples).status() == 201 }
+
+    var pages = List<Text>(), next: Text? = ""
+    while next is some(cursor) {
+      page = json.decode<Page<Passage>>(sam.client.get("{sam.path}/passages?from={cursor}").body)
+      pages.push(page.items.map(found => "{found.title}{found.line}").join(" "))
+      next = page.next
+    }
+
+    expect pages == ["A1", "A2 A3", "A5 A6", "B1 B2", ""]
+  })
+}
