@@ -148,6 +148,14 @@ pub State is saved_state.Stored {
 
     tx.guard_rule("a repertoire has only its studio's pieces", pieces_exist and pieces_stay)
 
+    listed_once = students.all_changes(before.students, ((studio, _), _, new) => {
+      stored = new else return true
+      stored.read(private_rows.read_as(studio)) is some(student)
+        and student.repertoire.lists_each_piece_once()
+    })
+
+    tx.guard_rule("a repertoire lists each piece once, including its programs'", listed_once)
+
     tx.guard_rule(
       "the lyrics don't change under a mark",
       pieces.all_changes(before.pieces, (key, _, _) => after.has_marked_places(key)),

@@ -2,6 +2,7 @@
 // would notice if a rule were weakened or removed.
 import ./diction/lyrics { Line }
 import ./diction/reach { Marks }
+import ./diction/repertoire { Performance }
 
 fn sample_state() -> State {
   var state = State {}
@@ -78,6 +79,15 @@ test "a repertoire has only its studio's pieces" {
   expect not is_allowed("cora", state => {
     state.notes.remove(("cora", "note"))
     state.pieces.remove(("cora", "song"))
+  })
+}
+
+test "a repertoire lists each piece once, including its programs'" {
+  copies = each(0, 1, 2)
+  recital = Performance { id: "1", title: "Recital", starts_at: Moment.epoch(), program: ["song"] }
+  repertoire = Repertoire { pieces: List.filled(copies, "song"), performances: [recital] }
+  expect (copies == 1) == is_allowed("sam", state => {
+    state.students.put(("cora", "sam"), Private("cora", Student { name: "sam", repertoire }))
   })
 }
 

@@ -4,13 +4,31 @@ import json { Json }
 pub data Performance is Json { id: Text, title: Text, starts_at: Moment, program: List<Text> }
 pub data Repertoire { pieces: List<Text> = [], performances: List<Performance> = [] }
 
+// The practice order is made from `pieces`, so it would miss a piece that was only on a program.
+pub fn Repertoire.lists_each_piece_once(self) -> Bool {
+  listed = Set.of(@pieces)
+  listed.size == @pieces.size
+    and @performances.all(performance => performance.program.all(piece => listed.has(piece)))
+}
+
 // A piece that is to be performed joins the repertoire.
 pub fn Repertoire.schedule(edit self, take performance: Performance) {
+  claim @performances == old @performances + [old performance]
+  claim every piece: Text {
+    @pieces.has(piece) == ((old @pieces).has(piece) or (old performance).program.has(piece))
+  }
+
   for piece in performance.program { @pieces.push_unique(piece) }
   @performances.push(performance)
 }
 
 pub fn Repertoire.drop_piece(edit self, piece: Str) {
+  claim @pieces == (old @pieces).filter(id => id != piece)
+  claim @performances.size == (old @performances).size
+  claim every at, was in old @performances {
+    @performances[at] == Performance { ..was, program: was.program.filter(id => id != piece) }
+  }
+
   @pieces.retain(id => id != piece)
   for edit performance in @performances { performance.program.retain(id => id != piece) }
 }
@@ -29,6 +47,22 @@ pub fn Repertoire.practice_order(self, now: Moment) -> List<Assignment> {
   claim every later in 0..result.size {
     every earlier in 0..later { is_needed_as_soon(result[earlier], result[later]) }
   }
+
+  // No piece is put ahead of one that is to be performed before it.
+  claim every performance in @performances {
+    every later in 0..result.size {
+      if now <= performance.starts_at and performance.program.has(result[later].piece) {
+        every earlier in 0..later {
+          any other in @performances {
+            now <= other.starts_at <= performance.starts_at
+              and other.program.has(result[earlier].piece)
+          }
+        }
+      }
+    }
+  }
+
+  claim is_permutation(result.map(assignment => assignment.piece), @pieces)
 
   @pieces
     .map(piece => Assignment { piece, performance: @next_performance(piece, now) })
