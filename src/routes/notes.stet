@@ -5,7 +5,7 @@ import server/http { Request, Response, SignedIn }
 import server/private_rows { Private }
 import server/verbs { Verbs }
 import /src/access { Viewer }
-import /src/diction/descriptions { Description }
+import /src/diction/descriptions { Description, is_narrowest }
 import /src/diction/lyrics { Place, Spot }
 import /src/diction/reach { Marks, Reach }
 import /src/state { database, Message, Note, State }
@@ -52,6 +52,21 @@ fn note_view(id: Str, note: Note) -> NoteView {
 
 // Looks the spots up in the studio's lyrics, and fails unless a description fits them.
 fn reach_of(state: State, coach: Viewer, examples: [Spot], exceptions: [Spot]) -> Reach {
+  // The note has just the marks that were sent, each with what the stored lyrics have there.
+  claim if succeeds {
+    has_spots(result.marks.examples, examples) and has_spots(result.marks.exceptions, exceptions)
+  }
+
+  claim if succeeds {
+    every place in result.marks.examples + result.marks.exceptions {
+      coach.piece(state, place.spot.piece).lyrics.place_at(place.spot) == place
+    }
+  }
+
+  claim if succeeds {
+    is_narrowest(result.description, result.marks.examples.map(place => place.description))
+  }
+
   (wanted, unwanted) = (Set.of(examples).keys(), Set.of(exceptions).keys())
   if wanted.size + unwanted.size > max_marks {
     fail error.conflict("a note can have {max_marks} marked spots", code: "too_many")
@@ -61,6 +76,13 @@ fn reach_of(state: State, coach: Viewer, examples: [Spot], exceptions: [Spot]) -
     examples: wanted.map(spot => place_at(state, coach, spot)),
     exceptions: unwanted.map(spot => place_at(state, coach, spot)),
   }
+
+  prove every spot: Spot { wanted.has(spot) == examples.has(spot) }
+  prove every spot: Spot { unwanted.has(spot) == exceptions.has(spot) }
+  prove every at, spot in wanted { marks.examples[at].spot == spot }
+  prove every at, spot in unwanted { marks.exceptions[at].spot == spot }
+  prove has_spots(marks.examples, examples)
+  prove has_spots(marks.exceptions, exceptions)
 
   match reach.find(marks) {
     :found(found) => found
@@ -78,7 +100,17 @@ fn reach_of(state: State, coach: Viewer, examples: [Spot], exceptions: [Spot]) -
   }
 }
 
+spec fn has_spots(places: [Place], spots: [Spot]) -> Bool {
+  (every place in places { spots.has(place.spot) }) and every spot in spots {
+    any place in places { place.spot == spot }
+  }
+}
+
 fn place_at(state: State, coach: Viewer, spot: Spot) -> Place {
+  claim if succeeds {
+    result.spot == spot and coach.piece(state, spot.piece).lyrics.place_at(spot) == result
+  }
+
   if state.pieces.has(coach.key(spot.piece)) {
     if coach.piece(state, spot.piece).lyrics.place_at(spot) is some(place) { return place }
   }
@@ -128,6 +160,9 @@ data Revision is Json {
 }
 
 fn Revision.kept(self, marked: [Place]) -> List<Spot> {
+  // A mark stays until the coach unmarks it.
+  claim every place in marked { result.has(place.spot) == not @unmark.has(place.spot) }
+
   marked.map(place => place.spot).filter(spot => not @unmark.has(spot))
 }
 
