@@ -1,0 +1,281 @@
+// Runs generated requests against the server and against a plain model of rules 1 to 6 in NOTES.md.
+// The model shares no code with the server. Its notes are all on the last sound of a word.
+import json { Json }
+import server/scenarios { Reply, day, kill, start, wait }
+import ./diction/lyrics { Spot }
+import ./scenes { Student, Studio, open_studio, piece_json, with_server }
+
+// A word, with what tells its last sound and the vowel before that from the other words'.
+table Word | ipa: Str | traits: Str {
+  tod      | "toːt"   | "t alveolar plosive oː mid back rounded long"
+  lob      | "loːp"   | "p bilabial plosive oː mid back rounded long"
+  zog      | "t͡soːk"  | "k velar plosive oː mid back rounded long"
+  los      | "loːs"   | "s alveolar fricative oː mid back rounded long"
+  lied     | "liːt"   | "t alveolar plosive iː close front unrounded long"
+  ich      | "ʔɪç"    | "ç palatal fricative ɪ close front unrounded short"
+  pech     | "pɛç"    | "ç palatal fricative ɛ mid front unrounded short"
+  ach      | "ʔax"    | "x velar fricative a open front unrounded short"
+}
+
+// Each song has two lines of two words. A position counts through all four.
+table Song | language: Str {
+  first    | "de"
+  second   | "de"
+  third    | "de"
+  dutch    | "nl"
+}
+
+type Position = Int where 0 <= it < 4
+data Mark { song: Song, position: Position }
+type Marks = List<Mark> where it.size <= 2
+type Singer = sam | tia
+type Day = Int where 0 <= it < 3
+
+type Action =
+  | post(Mark, Marks, Marks)
+  | add_example(Mark)
+  | add_exception(Mark)
+  | unmark_examples
+  | reword
+  | delete_note
+  | replace_word(Mark, Word)
+  | learn(Singer, Song)
+  | drop(Singer, Song)
+  | schedule(Singer, Day, Song, Song)
+  | cancel(Singer)
+  | wait_a_day
+  | crash
+
+type Actions = List<Action> where it.size <= 20
+
+data Note { id: Text, text: Text, examples: List<Mark>, exceptions: List<Mark> }
+data Concert { id: Text, day: Int, program: List<Song> }
+data Pupil { student: Student, songs: List<Song> = [], concerts: List<Concert> = [] }
+
+type World {
+  studio: Studio,
+  ids: List<Text>,
+  words: List<List<Word>>,
+  pupils: List<Pupil>,
+  notes: List<Note> = [],
+  today: Int = 0,
+}
+
+fn World.word(self, mark: Mark) -> Word { @words[Int(mark.song)][mark.position] }
+
+// A word fits if it has every trait that all of the examples have.
+fn World.fits(self, examples: [Mark], mark: Mark) -> Bool {
+  @word(examples[0]).traits.words().all(name => {
+    @word(mark).traits.words().has(name)
+      or examples.any(example => not @word(example).traits.words().has(name))
+  })
+}
+
+fn World.appears(self, note: Note, mark: Mark) -> Bool {
+  mark.song.language == note.examples[0].song.language
+    and not note.exceptions.has(mark)
+    and @fits(note.examples, mark)
+}
+
+fn World.practice_order(self, pupil: Pupil) -> List<Song> {
+  var order = List<Song>()
+  for concert in pupil.concerts.filter(it => it.day >= @today).sorted_by(it => it.day) {
+    for song in concert.program { order.push_unique(song) }
+  }
+
+  for song in pupil.songs { order.push_unique(song) }
+  order
+}
+
+data Sighting { spot: Spot, note: Text, text: Text? }
+
+fn World.expected(self, pupil: Pupil) -> List<Sighting> {
+  var seen = List<Sighting>()
+  for song in @practice_order(pupil) {
+    for position in 0..4 {
+      mark = Mark { song, position }
+      for note in @notes {
+        if @appears(note, mark) {
+          seen.push(Sighting { spot: @spot(mark), note: note.id, text: note.text })
+        }
+      }
+    }
+  }
+
+  seen
+}
+
+data SeenPlace { spot: Spot, notes: List<Text> }
+data SeenNote { id: Text, text: Text }
+data SeenPassage { places: List<SeenPlace>, notes: List<SeenNote> }
+data SeenPage is Json { items: List<SeenPassage>, next: Text? }
+
+fn seen_by(student: Student) -> List<Sighting> {
+  var seen = List<Sighting>(), next: Text? = ""
+  while next is some(cursor) {
+    reply = student.client.get("{student.path}/passages?limit=3&from={cursor}")
+    page = json.decode<SeenPage>(reply.body)
+    for passage in page.items {
+      texts = Map.of(passage.notes, note => (note.id, note.text))
+      for place in passage.places {
+        for id in place.notes {
+          seen.push(Sighting { spot: place.spot, note: id, text: texts.get(id) })
+        }
+      }
+    }
+
+    next = page.next
+  }
+
+  seen
+}
+
+fn World.spot(self, mark: Mark) -> Spot {
+  (line, word) = (mark.position / 2 + 1, mark.position % 2 + 1)
+  Spot { piece: @ids[Int(mark.song)], line, word, sound: 3 }
+}
+
+fn World.spots(self, marks: [Mark]) -> List<Spot> { marks.map(mark => @spot(mark)) }
+
+fn song_json(song: Song, words: [Word]) -> Text {
+  lines = [words[..2], words[2..]].map(pair => {
+    "{pair[0].name} {pair[1].name} = {pair[0].ipa} {pair[1].ipa}"
+  })
+
+  piece_json(song.name, lines.map(line => line[..]), song.language)
+}
+
+data Named { spot: Spot }
+data SeenClash { exception: Named, examples: List<Named> }
+data Refusal is Json { detail: List<SeenClash> }
+
+// Expects the reply to refuse the note just if its marks disagree, and returns whether they agree.
+fn World.expect_verdict(self, note: Note, reply: Reply) -> Bool {
+  language = note.examples[0].song.language
+  if (note.examples + note.exceptions).any(mark => mark.song.language != language) {
+    expect reply.text_at("error") == "other_language"
+    return false
+  }
+
+  clashing = Set.of(@spots(note.exceptions.filter(mark => @fits(note.examples, mark))))
+  if clashing.is_empty() {
+    expect reply.text_at("text") == note.text
+    return true
+  }
+
+  clashes = json.decode<Refusal>(reply.body).detail
+  expect clashes.map(clash => clash.exception.spot) == clashing.keys()
+  for clash in clashes {
+    named = note.examples.filter(mark => clash.examples.has(Named { spot: @spot(mark) }))
+    expect note.exceptions.any(mark => @spot(mark) == clash.exception.spot and @fits(named, mark))
+  }
+
+  false
+}
+
+// Sends a revision of the latest note, and has `change` make the same one in the model.
+fn World.revise<T: Json>(edit self, field: Str, value: T, change: fn(edit Note)) {
+  var note = @notes.last() else return
+  change(edit note)
+  body = json.object().put(field, value).finish()
+  if @expect_verdict(note, @studio.coach.patch("{@studio.path}/notes/{note.id}", body)) {
+    @notes[@notes.size - 1] = note
+  }
+}
+
+fn World.act(edit self, action: Action) {
+  match action {
+    :post(posted_on, more, exceptions) => {
+      note = Note { id: "", text: "Note {@notes.size}", examples: [posted_on] + more, exceptions }
+      reply = @studio.add_note(note.text, @spots(note.examples), @spots(exceptions))
+      if @expect_verdict(note, reply) { @notes.push(Note { ..note, id: reply.text_at("id") }) }
+    }
+    :add_example(mark) => @revise("add_examples", @spots([mark]), note => note.examples.push(mark))
+    :add_exception(mark) =>
+      @revise("add_exceptions", @spots([mark]), note => note.exceptions.push(mark))
+    :unmark_examples => if @notes.last() is some(latest) {
+      others = @spots(latest.examples.filter(mark => mark != latest.examples[0]))
+      @revise("unmark", others, note => note.examples.truncate(1))
+    }
+    :reword => @revise<Text>("text", "Reworded", note => note.text = "Reworded")
+    :delete_note => if not @notes.is_empty() {
+      expect @studio.coach.delete("{@studio.path}/notes/{@notes.remove(0).id}").status() == 204
+    }
+    :replace_word(mark, word) => {
+      var words = copy @words[Int(mark.song)]
+      words[mark.position] = word
+      is_marked = @notes.any(note => note.examples.has(mark) or note.exceptions.has(mark))
+      is_refused = is_marked and word != @word(mark)
+      path = "{@studio.path}/pieces/{@ids[Int(mark.song)]}"
+      status = @studio.coach.put(path, song_json(mark.song, words)).status()
+      expect status == if is_refused { 409 } else { 200 }
+      if not is_refused { @words[Int(mark.song)] = words }
+    }
+    :learn(singer, song) => {
+      edit pupil = @pupils[Int(singer)]
+      pupil.student.learn(@ids[Int(song)])
+      pupil.songs.push_unique(song)
+    }
+    :drop(singer, song) => {
+      edit pupil = @pupils[Int(singer)]
+      reply = pupil.student.client.delete("{pupil.student.path}/pieces/{@ids[Int(song)]}")
+      expect reply.status() == if pupil.songs.has(song) { 204 } else { 404 }
+      pupil.songs.retain(other => other != song)
+      for edit concert in pupil.concerts { concert.program.retain(other => other != song) }
+    }
+    :schedule(singer, on_day, opener, closer) => {
+      edit pupil = @pupils[Int(singer)]
+      program: List<Song> = [opener, closer]
+      pieces = program.map(song => @ids[Int(song)])
+      reply = pupil.student.schedule("2027-03-0{on_day + 1}T19:00:00Z", pieces)
+      pupil.concerts.push(Concert { id: reply.text_at("id"), day: on_day, program })
+      for song in program { pupil.songs.push_unique(song) }
+    }
+    :cancel(singer) => {
+      edit pupil = @pupils[Int(singer)]
+      concert = pupil.concerts.pop() else return
+      path = "{pupil.student.path}/performances/{concert.id}"
+      expect pupil.student.client.delete(path).status() == 204
+    }
+    :wait_a_day => {
+      wait(day)
+      @today += 1
+    }
+    :crash => {
+      kill()
+      start([])
+    }
+  }
+}
+
+// Sam starts with every song and Tia with none, and a wide note shows the order of their songs.
+fn new_world() -> World {
+  studio = open_studio("cora")
+  words: List<List<Word>> = [
+    [:tod, :lob, :ich, :pech],
+    [:zog, :los, :ich, :lied],
+    [:ach, :tod, :lied, :pech],
+    [:tod, :ich, :ach, :los],
+  ]
+
+  ids = Song.all.map(
+    song => studio.post("/pieces", song_json(song, words[Int(song)])).text_at("id")
+  )
+  pupils = Singer.all.map(singer => Pupil { student: studio.enroll(singer.name) })
+  var world = World { studio, ids, words, pupils }
+  for song in Song.all { world.act(:learn(:sam, song)) }
+  (tod, lied) = (Mark { song: :first, position: 0 }, Mark { song: :second, position: 3 })
+  world.act(:post(tod, [lied], [Mark { song: :first, position: 1 }]))
+  world
+}
+
+test "each student sees what the model says, whatever is done" (actions: Actions) with scenarios {
+  set_time_limit(5m)
+  with_server(() => {
+    var world = new_world()
+    for action in actions {
+      world.act(action)
+      for pupil in world.pupils { expect seen_by(pupil.student) == world.expected(pupil) }
+    }
+  })
+}
