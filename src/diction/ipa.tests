@@ -29,6 +29,8 @@ test "the same sounds are equal however they're typed" {
   expect parse("ɪc\u{327}") == parse("ɪ\u{e7}")
   expect parse("b\u{f5}") == parse("bo\u{303}")
   expect parse(each("ʦu", "t\u{35c}su")) == parse("t͡su")
+  expect parse("ʣa ʧa ʤa") == parse("d͡za t͡ʃa d͡ʒa")
+  expect parse("\u{3b5} \u{1dd}") == parse("\u{25b} \u{259}")
   expect parse("ʃːʲi") == parse("ʃʲːi")
 }
 
@@ -45,4 +47,70 @@ test "whatever is read has a sound in every syllable" (picks: List<u8>) {
   words = parse(text) catch _ { return }
   expect words.all(word => not word.syllables.is_empty())
   expect words.all(word => word.syllables.all(syllable => not syllable.sounds.is_empty()))
+}
+
+const some_letters = "aɪøɔtdsçʁnjʔ".char_list()
+const some_marks = "ʰʲː\u{303}\u{325}".char_list()
+
+type LetterPick = Int where 0 <= it < 12
+type MarkPick = Int where 0 <= it < 5
+data DrawnSound { letter: LetterPick, tied_to: LetterPick?, marks: List<MarkPick> }
+data DrawnSyllable { stress: Stress, has_dot: Bool, first: DrawnSound, others: List<DrawnSound> }
+data DrawnWord { is_linked_to_last: Bool, first: DrawnSyllable, others: List<DrawnSyllable> }
+
+// Each of these adds its part to `typed`, and returns what should be read from that.
+fn DrawnSound.write(self, edit typed: Text) -> Sound {
+  (letter, tied_to) = (some_letters[@letter], @tied_to.map(pick => some_letters[pick]))
+  marks = @marks.map(pick => some_marks[pick])
+  typed.push_char(letter)
+  if tied_to is some(second) { typed.add("\u{361}{second}") }
+  for mark in marks { typed.push_char(mark) }
+  Sound { letter, tied_to, marks: marks.sorted() }
+}
+
+fn DrawnSyllable.write(self, edit typed: Text) -> Syllable {
+  if @stress != :unstressed {
+    typed.add(if @stress == :primary { "ˈ" } else { "ˌ" })
+  }
+
+  var sounds = List<Sound>()
+  for sound in [@first] + @others { sounds.push(sound.write(edit typed)) }
+  Syllable { stress: @stress, sounds }
+}
+
+fn DrawnWord.write(self, edit typed: Text) -> Word {
+  var syllables: List<Syllable> = [@first.write(edit typed)]
+  for syllable in @others {
+    if syllable.has_dot or syllable.stress == :unstressed { typed.add(".") }
+    syllables.push(syllable.write(edit typed))
+  }
+
+  Word { syllables }
+}
+
+fn lacks_a_dot(syllable: Syllable) -> Bool {
+  shape = syllable.sounds.map(sound => if "aɪøɔ".char_list().has(sound.letter) { "V" } else { "C" })
+  shape.join("").trim_chars("C").contains("C")
+}
+
+test "a line is read back as it was written" (first: DrawnWord, others: List<DrawnWord>) {
+  var typed = ""
+  var words: List<Word> = [first.write(edit typed)]
+  for word in others {
+    typed.add(if word.is_linked_to_last { "‿" } else { " " })
+    words[words.size - 1].is_linked_to_next = word.is_linked_to_last
+    words.push(word.write(edit typed))
+  }
+
+  if words.any(word => word.syllables.any(lacks_a_dot)) {
+    expect parse(typed) fails :undivided_syllables
+  } else {
+    expect parse(typed) == words
+  }
+}
+
+test "the longest lines are read to their end" {
+  expect parse("a ".repeat(150)).size == 150
+  expect parse("ˈa".repeat(150))[0].syllables.size == 150
+  expect parse("a".repeat(300))[0].syllables[0].sounds.size == 300
 }
