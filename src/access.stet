@@ -56,6 +56,9 @@ pub fn Viewer.student(self, state: State, id: Str) -> Student {
 
 pub fn Viewer.reply(self, state: State, id: Str) -> Reply {
   claim if succeeds { @id == result.student or @id == @reader.owner }
+  claim if state.replies.row((@reader.owner, id))?.read(@reader) is some(stored) {
+    if @id == stored.student or @id == @reader.owner { succeeds and result == stored }
+  }
 
   found = @open(state.replies.get(@key(id)))
   if not @may_see_student(found.student) { fail error.not_found() }

@@ -16,6 +16,7 @@ import server/members
 import server/private_rows
 import server/saved_state
 import ./access
+import ./privacy
 import ./routes/accounts
 import ./routes/notes
 import ./routes/passages
@@ -29,6 +30,23 @@ import ./state { database }
 
 // A route can only read a stored row through access.stet, for someone who belongs to its studio.
 claim never uses private_rows.read_as except [access.viewer_for, state.State.rules]
+claim never uses private_rows.Private.read except [access.Viewer.open, state.State.rules]
+
+// A studio's rows are opened in just these ways, so a reply always goes through `Viewer.reply`.
+claim never uses access.Viewer.open except [
+  access.Viewer.studio,
+  access.Viewer.piece,
+  access.Viewer.note,
+  access.Viewer.student,
+  access.Viewer.reply,
+]
+
+// privacy.stet covers these three, and would need a case for any other.
+claim never uses access.Viewer.reply except [
+  replies.student_page,
+  replies.coach_page,
+  replies.delete,
+]
 
 fn add_routes(edit router: http.Router<Text>) {
   accounts.add_routes(edit router)

@@ -15,7 +15,7 @@ pub fn add_routes(edit router: http.Router<Text>) {
   router.write("DELETE /studios/:studio/replies/:reply", delete)
 }
 
-data ReplyView is Json {
+pub data ReplyView is Json {
   id: Text,
   note: Text,
   student: Text,
@@ -71,14 +71,31 @@ fn for_student(
   student: Str,
   wanted: Wanted,
 ) -> Page<ReplyView> {
-  database.read(request, state => {
-    viewer = access.viewer_for(state, caller, studio)
-    _ = viewer.student(state, student)
-    rows = state.replies.all_with_key(it => it.student, viewer.key(student)).reversed()
-    paging.reply(rows.page(wanted.from, wanted.limit, ((_, id), _) => {
-      reply_view(id, viewer.reply(state, id))
-    }))
+  database.read(request, state => student_page(state, caller, studio, student, wanted))
+}
+
+pub fn student_page(
+  state: State,
+  caller: SignedIn<Text>,
+  studio: Str,
+  student: Str,
+  wanted: Wanted,
+) -> Page<ReplyView> {
+  claim if succeeds {
+    every item in result.items { caller.id == item.student or caller.id == studio }
+  }
+
+  viewer = access.viewer_for(state, caller, studio)
+  _ = viewer.student(state, student)
+  rows = state.replies.all_with_key(it => it.student, viewer.key(student)).reversed()
+  page = rows.page(wanted.from, wanted.limit, ((_, id), _) => {
+    reply = viewer.reply(state, id)
+    prove caller.id == reply.student or caller.id == studio
+    reply_view(id, reply)
   })
+
+  prove every item in page.items { caller.id == item.student or caller.id == studio }
+  paging.reply(page)
 }
 
 fn for_coach(
@@ -87,13 +104,22 @@ fn for_coach(
   studio: Str,
   wanted: Wanted,
 ) -> Page<ReplyView> {
-  database.read(request, state => {
-    coach = access.coach_for(state, caller, studio)
-    rows = state.replies.all().under(studio).reversed()
-    paging.reply(rows.page(wanted.from, wanted.limit, ((_, id), _) => {
-      reply_view(id, coach.reply(state, id))
-    }))
-  })
+  database.read(request, state => coach_page(state, caller, studio, wanted))
+}
+
+pub fn coach_page(
+  state: State,
+  caller: SignedIn<Text>,
+  studio: Str,
+  wanted: Wanted,
+) -> Page<ReplyView> {
+  claim if succeeds { caller.id == studio }
+
+  coach = access.coach_for(state, caller, studio)
+  rows = state.replies.all().under(studio).reversed()
+  paging.reply(rows.page(wanted.from, wanted.limit, ((_, id), _) => {
+    reply_view(id, coach.reply(state, id))
+  }))
 }
 
 fn delete(caller: SignedIn<Text>, request: Request, studio: Str, reply: Str) -> Response {

@@ -70,6 +70,54 @@ test "a student's other coach can't tell that they have replied" {
   })
 }
 
+// privacy.stet's proof leaves out a student's own list, and their writes.
+test "a classmate's full thread changes neither a student's own pages nor their room" {
+  with_server(() => {
+    studio = open_studio("cora")
+    (sam, tia, note) = (studio.enroll("sam"), studio.enroll("tia"), post_note(studio))
+    (own_path, others_path) = ("{tia.path}/replies", "{sam.path}/replies")
+    expect tia.client.post(own_path, reply_json(note, "First")).status() == 201
+    expect studio.coach.post(own_path, reply_json(note, "Second")).status() == 201
+    before = tia.client.get("{own_path}?limit=1")
+
+    for _ in 0..25 {
+      expect sam.client.post(others_path, reply_json(note, "Lisp")).status() == 201
+      expect studio.coach.post(others_path, reply_json(note, "Slower")).status() == 201
+    }
+
+    expect tia.client.get("{own_path}?limit=1").body == before.body
+    rest =
+      json.decode<Page<ReplyView>>(tia.client.get("{own_path}?from={before.text_at("next")}").body)
+    expect rest.items.map(item => item.text) == ["First"] and rest.next is none
+
+    // Someone else's cursor doesn't lead into their list.
+    borrowed = sam.client.get("{others_path}?limit=1").text_at("next")
+    expect tia.client.get("{own_path}?from={borrowed}").body == tia.client.get(own_path).body
+
+    expect tia.client.post(others_path, reply_json(note, "Full?")).status() == 404
+    expect tia.client.post(own_path, reply_json(note, "Third")).status() == 201
+  })
+}
+
+test "a reply that is sent as its student is removed doesn't outlast them" {
+  with_server(() => {
+    studio = open_studio("cora")
+    (sam, body) = (studio.enroll("sam"), reply_json(post_note(studio), "It's hard"))
+    statuses = simulate(only: [], () => tasks.map_index(2, i => {
+      sent = if i == 0 {
+        sam.client.post("{sam.path}/replies", body)
+      } else {
+        studio.coach.delete(sam.path)
+      }
+
+      sent.status()
+    }))
+
+    expect statuses is [201 | 404, 204]
+    expect studio.get("/replies").int_at("items.size") == 0
+  })
+}
+
 test "replies are deleted with their note or their student" {
   with_server(() => {
     studio = open_studio("cora")
