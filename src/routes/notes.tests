@@ -38,6 +38,22 @@ test "the coach is told which marks clash, and nothing is saved" {
   })
 }
 
+test "every clash is reported, each with all the examples that cause it" {
+  with_server(() => {
+    studio = open_studio("cora")
+
+    // Each example gives up one thing that would keep d out: its stress, its t or its long vowel.
+    song = studio.add_piece("Lied", ["a b c d e f = ˈtoːt toːp tot ˈtop toːs loːp"])
+    spots = List.filled_by(6, index => spot(song, index + 1, 3))
+    refused = studio.add_note("Unvoiced", spots[..3], spots[3..])
+    named = json.decode<List<ClashView>>(refused.json_at("detail")).map(clash => {
+      "{clash.exception.word}: {clash.examples.map(example => example.word).join(" ")}"
+    })
+
+    expect named == ["d: a b c", "f: b"]
+  })
+}
+
 test "a mark has to be a real spot in the note's language" {
   with_server(() => {
     studio = open_studio("cora")
@@ -60,6 +76,17 @@ test "a note can have 50 marks" {
     spots = List.filled_by(51, index => spot(song, 1, index + 1))
     expect studio.add_note("La", spots[..50]).status() == 201
     expect studio.add_note("La", spots).text_at("error") == "too_many"
+  })
+}
+
+test "exceptions count as marks, and all of them are kept" {
+  with_server(() => {
+    studio = open_studio("cora")
+    song = studio.add_piece("La", ["lala = {"ˈla".repeat(26)}"])
+    spots = List.filled_by(51, index => spot(song, 1, index + 1))
+    posted = json.decode<NoteView>(studio.add_note("La", spots[..1], spots[1..50]).body)
+    expect posted.exceptions.map(place => place.spot) == spots[1..50]
+    expect studio.add_note("La", spots[..1], spots[1..]).text_at("error") == "too_many"
   })
 }
 
@@ -98,6 +125,25 @@ test "an example widens a note, and has to be unmarked to become an exception" {
     narrowed = studio.coach.patch(path, marking(["unmark", "add_exceptions"], lob))
     expect narrowed.text_at("description.sound.symbol") == "t"
     expect narrowed.text_at("text") == "Crisp" and narrowed.text_at("exceptions.0.word") == "Lob"
+  })
+}
+
+test "a piece that has only an exception is protected until that is unmarked" {
+  with_server(() => {
+    studio = open_studio("cora")
+    lines = List.filled(500, "ich = ʔɪç"[..])
+    source = studio.add_piece("Source", lines[..1])
+    other = studio.add_piece("Other", lines[1..] + ["Pech = pɛç"])
+    pech = Spot { ..spot(other, 1, 3), line: 500 }
+    note = studio.add_note("Not ʃ", [spot(source, 1, 3)], [pech]).text_at("id")
+    path = "{studio.path}/pieces/{other}"
+    expect studio.coach.put(path, piece_json("New", lines[1..] + ["Pech = pɛç"])).status() == 200
+    expect studio.coach.put(path, piece_json("New", lines)).status() == 409
+    expect studio.coach.delete(path).status() == 409
+
+    unmarked = studio.coach.patch("{studio.path}/notes/{note}", marking(["unmark"], pech))
+    expect unmarked.int_at("exceptions.size") == 0
+    expect studio.coach.delete(path).status() == 204
   })
 }
 

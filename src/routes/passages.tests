@@ -1,4 +1,6 @@
+import time
 import server/scenarios { Reply, day, wait }
+import /src/diction/lyrics { Spot }
 import /src/scenes { Student, open_studio, spot, with_server }
 
 with scenarios
@@ -50,6 +52,43 @@ test "each place names its notes, and a passage has just those notes' texts" {
     expect found.places.map(place => place.notes) == [[narrow, wide], [wide]]
     expect found.notes
       == [NoteText { id: narrow, text: "Narrow" }, NoteText { id: wide, text: "Wide" }]
+  })
+}
+
+test "a passage has its line, its places and its next performance" {
+  with_server(() => {
+    studio = open_studio("cora")
+    sam = studio.enroll("sam")
+    song = studio.add_piece("Lied", ["Ach = ʔax", "und dich! = ʔʊnt dɪç"])
+    dich = Spot { piece: song, line: 2, word: 2, sound: 3 }
+    note = studio.add_note("Not ʃ", [dich]).text_at("id")
+    recital = sam.schedule("2027-03-02T19:00:00Z", [song]).text_at("id")
+    starts_at = time.parse("2027-03-02T19:00:00Z") else panic("that's a time")
+    expect json.decode<Page<Passage>>(sam.client.get("{sam.path}/passages").body).items == [
+      Passage {
+        piece: song,
+        title: "Lied",
+        performance: PerformanceView { id: recital, title: "Recital", starts_at },
+        line: 2,
+        text: "und dich!",
+        ipa: "ʔʊnt dɪç",
+        places: [NotedPlace { spot: dich, word: "dich", symbol: "ç", notes: [note] }],
+        notes: [NoteText { id: note, text: "Not ʃ" }],
+      },
+    ]
+  })
+}
+
+test "a note reaches each of a full repertoire's 200 pieces" {
+  with_server(() => {
+    studio = open_studio("cora")
+    sam = studio.enroll("sam")
+    songs = List.filled_by(200, number => studio.add_piece("{number}", ["ich = ʔɪç"]))
+    for song in songs { sam.learn(song) }
+    note = studio.add_note("Not ʃ", [spot(songs[0], 1, 3)]).text_at("id")
+    expected = List.filled_by(200, number => "{number} 1: ich")
+    expect outline(sam.client.get("{sam.path}/passages?limit=200")) == expected
+    expect outline(studio.get("/notes/{note}/passages?limit=200")) == expected
   })
 }
 
