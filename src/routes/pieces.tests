@@ -17,6 +17,19 @@ test "a piece is stored, shown with its spots, revised and deleted" {
   })
 }
 
+test "each line is shown with its own number and sounds" {
+  with_server(() => {
+    studio = open_studio("cora")
+    id = studio.add_piece("Lied", ["O = oː", "Ah, eh! = a ɛ"])
+    sounds: List<SoundView> = [
+      SoundView { word: 1, sound: 1, symbol: "a" },
+      SoundView { word: 2, sound: 1, symbol: "ɛ" },
+    ]
+    expect json.decode<PieceView>(studio.get("/pieces/{id}").body).lines[1]
+      == LineView { line: 2, text: "Ah, eh!", ipa: "a ɛ", sounds }
+  })
+}
+
 test "the coach is told which line can't be read, and why" {
   with_server(() => {
     studio = open_studio("cora")
@@ -24,6 +37,8 @@ test "the coach is told which line can't be read, and why" {
       ("du bist = duː", "line 2: the text has 2 words, but the IPA has 1"),
       ("liebe = ˈliːbə", "line 2: two syllables need a dot or a stress mark between them"),
       ("du = dU", "line 2: a symbol isn't an IPA letter or mark"),
+      ("du = ːdu", "line 2: a diacritic or a tie bar lacks its letter"),
+      ("du = du.", "line 2: a syllable has no sounds"),
     ] {
       reply = studio.post("/pieces", piece_json("Lied", ["ich = ʔɪç", line]))
       expect reply.status() == 400 and reply.text_at("message") == message
@@ -41,5 +56,20 @@ test "a piece can have 5,000 sounds" {
     lines = List.filled(50, line[..])
     expect studio.post("/pieces", piece_json("La", lines)).status() == 201
     expect studio.post("/pieces", piece_json("La", lines + ["a = a"])).status() == 400
+  })
+}
+
+test "a piece can have a title of 200 characters, and 500 lines of 300" {
+  with_server(() => {
+    studio = open_studio("cora")
+    (extra, status) = each((0, 201), (1, 400))
+    for body in [
+      piece_json("ä".repeat(200 + extra), ["a = a"]),
+      piece_json("La", List.filled(500 + extra, "a = a"[..])),
+      piece_json("La", ["{"ä".repeat(300 + extra)} = a"]),
+      piece_json("La", ["a = {"ɛ".repeat(300 + extra)}"]),
+    ] {
+      expect studio.post("/pieces", body).status() == status
+    }
   })
 }

@@ -32,6 +32,26 @@ test "an invitation ends when it expires or is withdrawn" {
   })
 }
 
+test "an invitation works for seven days, even if others are made" {
+  with_server(() => {
+    (studio, sam) = (open_studio("cora"), sign_up("sam"))
+    code = studio.invite()
+    wait(day * 7 - 1m)
+    _ = studio.invite()
+    expect sam.post("{studio.path}/students", code).status() == 201
+  })
+}
+
+test "invitations that have expired don't count toward the 200" {
+  with_server(() => {
+    studio = open_studio("cora")
+    for _ in 0..200 { expect studio.post("/invitations", "").status() == 201 }
+    expect studio.post("/invitations", "").status() == 409
+    wait(day * 7)
+    expect studio.post("/invitations", "").status() == 201
+  })
+}
+
 test "when two people use one code at once, only one is enrolled" {
   with_server(() => {
     (studio, people) = (open_studio("cora"), [sign_up("sam"), sign_up("tia")])
