@@ -50,5 +50,8 @@ pub fn hidden_reply_changes_no_outcome(
   without_it = outcome_of(state, caller, studio, ask)
   state.replies.put(secret_key, Private(coach, secret))
   with_it = outcome_of(state, caller, studio, ask)
+
+  // Taking each way to ask by itself keeps the search short.
+  prove identical(with_it, without_it) by { cases ask }
   proof_only(identical(with_it, without_it))
 }

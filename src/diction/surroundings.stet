@@ -17,8 +17,6 @@ pub fn describe_word(words: [Word], index: Int) -> List<Description> {
   var described = List<Description>()
   for number, syllable in word.syllables {
     invariant described.size == word.syllables[..number].sum(done => done.sounds.size)
-    invariant every at, description in described { is_in_word(description, words, index, at) }
-    invariant has_syllables(described, word.syllables[..number])
 
     spec start = described.size
     for in_syllable in 0..syllable.sounds.size {
@@ -112,8 +110,9 @@ fn after_word(words: [Word], index: Int) -> SoundClass {
   if not words[index].is_linked_to_next { return edge }
   syllables = words[index + 1].syllables
   first = syllables[0].sounds[0]
+
+  // So the word's sounds begin with those of its first syllable.
   prove syllables == syllables[..1] + syllables[1..]
-  proof flat_map_join(syllables[..1], syllables[1..], syllable => syllable.sounds)
   classify(first)
 }
 

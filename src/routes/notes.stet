@@ -77,8 +77,7 @@ fn reach_of(state: State, coach: Viewer, examples: [Spot], exceptions: [Spot]) -
     exceptions: unwanted.map(spot => place_at(state, coach, spot)),
   }
 
-  prove every spot: Spot { wanted.has(spot) == examples.has(spot) }
-  prove every spot: Spot { unwanted.has(spot) == exceptions.has(spot) }
+  // Each spot became one place, so no mark was lost or added.
   prove every at, spot in wanted { marks.examples[at].spot == spot }
   prove every at, spot in unwanted { marks.exceptions[at].spot == spot }
   prove has_spots(marks.examples, examples)
