@@ -23,7 +23,8 @@
 - Languages match only if their tags are equal, so `la`, `la-va` and `lat` are three languages.
   Tags have to be in lower case.
 - A syllable with no stress mark is unstressed, even in a word of one syllable.
-- A consonant between two vowels in one syllable is refused, as a forgotten dot.
+- A consonant between two vowels in one syllable is refused, as a forgotten dot. A glide such as ɪ̯
+  doesn't count as either.
 - A tied sound takes its qualities from its first letter, except that a plosive tied to a fricative
   is an affricate. A mark on either letter applies to the whole sound.
 - A mark in another language than the note's is refused with 422, even if it's an exception.

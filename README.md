@@ -112,25 +112,49 @@ each `exception` that can't be kept out, with the `examples` that bring it in.
 
 ## What's checked
 
-**Proved**, of the functions that the routes call:
+The numbers are those of the rules in NOTES.md.
+
+**Proved,** of the functions that the routes call, whenever they return an answer:
+- Each sound that was read from a line's IPA has one place, which is described with that sound, its
+  neighbors, its syllable's stress, and whether it starts or ends its syllable and its word (3, 5).
+- A note is made from just the marks that it's given, at what the stored lyrics have there. Its
+  description fits every example, and no narrower one does (3).
+- Marks in one language are said to clash just when no description fits them. Then every exception
+  that can't be kept out is named, with examples that really do bring it in (4).
 - A note is never put at one of its exceptions, or in lyrics of another language than its examples.
-  At any other place, it appears just when its description fits.
-- The description fits every example, and no narrower one does.
-- Marks in one language are refused just when no description fits them. Then every exception that
-  can't be kept out is named, with examples that really do bring it in.
-- The practice order has a student's pieces and no others, sorted by their next performance.
-- A stored reply is only handed to its student or the studio's coach. This trusts the server
-  library's sign-in and store.
+  At any other place in a line, it appears just when its description fits (1, 2, 5).
+- The practice order has a student's pieces and no others, sorted by their next performance (6).
+- A page of passages has every line with a note between its two cursors, in the order of the pieces
+  that it's given, and no other line. The next page starts where it ends, as long as that order and
+  the lyrics stay the same (5, 6).
+- A stored reply is only handed to its student or the studio's coach. Anyone else who asks for it by
+  its id, or asks for a list that isn't their own, gets the same refusal whether or not it exists
+  (7).
 
-**Checked on every save:** who may change each row, that a repertoire has only its studio's pieces,
-and that lyrics don't change under a mark.
+**Where the proofs stop.** They trust the server library's sign-in and store, and say nothing of
+panics or timing. They start after the IPA has been read, and take each sound's classes as given.
+They end before the handlers, so it isn't proved that a route passes on the right caller, marks,
+pieces and time, or sends all that it gets back.
 
-**Only tested:** reading IPA and describing each place from it, that a clash names no needless
-example, the walk through a student's lines and pages, and the routes themselves, including limits,
-simultaneous requests, crashes, and that others can't even tell that a student has replied.
+**Checked on every save,** and not proved: who may change each row, that a repertoire has only its
+studio's pieces, that it lists each of them once and has all of its programs' pieces, that lyrics
+don't change under a mark, and a studio's quotas. The proof about pages relies on no piece being
+listed twice.
+
+**Only tested:**
+- Reading IPA, pairing it with the written words, and telling onset, nucleus and coda apart.
+- Each sound's classes. Every letter is compared with its phonetic name in src/diction/chart.tests.
+  That list was written by hand, and no phonetician has checked it.
+- That a clash names no needless example, and the order within a program or between two
+  performances at the same time.
+- The routes, which src/model.tests compares with a plain model of rules 1 to 6. Other tests cover
+  limits, simultaneous requests and crashes.
+- That no other request, including a student's own list and any write, lets an outsider tell that a
+  student has replied.
 
 ## The code
 
 src/diction/ has the phonetics and the matching, with no input or output. src/routes/ has the HTTP
 API, src/access.stet says who may do what, and src/state.stet has the stored data and its rules.
-NOTES.md has the open questions, the smaller rules and the limits.
+src/privacy.stet is only a proof. NOTES.md has the open questions, the smaller rules and the
+limits.

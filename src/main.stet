@@ -4,7 +4,11 @@
 // - A note appears at an exception or in another language. The claims in diction/reach.stet and
 //   diction/travel.stet rule that out, and `State.rules` keeps lyrics from changing under a mark.
 // - Marks that clash are saved. A note holds a `Reach`, which can't be made from those.
-// - A third person reads a student's reply. The claims below and in access.stet rule that out.
+// - A matching place loses its note. The claims in diction/lyrics.stet, diction/travel.stet and
+//   routes/passages.stet follow each sound from its line to its page.
+// - A piece on a program is left out of the practice order. `State.rules` refuses to save that.
+// - A third person reads a student's reply. The claims below, in access.stet and in privacy.stet
+//   rule that out.
 
 import cores
 import settings
