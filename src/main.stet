@@ -45,7 +45,7 @@ claim never uses access.Viewer.open except [
   access.Viewer.reply,
 ]
 
-// privacy.stet covers these three, and would need a case for any other.
+// privacy.stet covers these three, and would need a proof for any other.
 claim never uses access.Viewer.reply except [
   replies.student_page,
   replies.coach_page,

@@ -1,57 +1,86 @@
 // Proves that asking for someone else's replies tells a caller nothing, even by a refusal. Nothing
-// calls this code.
+// calls this code. Each function asks without a reply and then with it, for a caller who is neither
+// its student nor its coach.
+//
+// A proof can't compare two walks of a table, so the caller's own lists are left to the claims in
+// replies.stet and to the tests.
 import error
 import server/http { SignedIn }
 import server/private_rows { Private }
 import ./access
-import ./routes/paging { Page, Wanted }
-import ./routes/replies { ReplyView }
-import ./state { InStudio, Reply, State }
+import ./routes/paging { Wanted }
+import ./routes/replies
+import ./state { Reply, State }
 
-// The ways to ask for a reply. Deleting one begins by finding it by its id.
-pub type Ask = student_list(Text, Wanted) | coach_list(Wanted) | by_id(Text)
+pub data Secret { coach: Text, id: Text, reply: Reply }
 
-type Outcome = listed(Page<ReplyView>) | found(Reply) | refused(error.Error)
-
-fn outcome_of(state: State, caller: SignedIn<Text>, studio: Str, ask: Ask) -> Outcome {
-  answer(state, caller, studio, ask) catch refusal { :refused(refusal) }
+fn Secret.is_shared_with(self, caller: SignedIn<Text>) -> Bool {
+  caller.id == @reply.student or caller.id == @coach
 }
 
-fn answer(state: State, caller: SignedIn<Text>, studio: Str, ask: Ask) -> Outcome {
-  match ask {
-    :student_list(student, wanted) =>
-      :listed(replies.student_page(state, caller, studio, student, wanted))
-    :coach_list(wanted) => :listed(replies.coach_page(state, caller, studio, wanted))
-    :by_id(id) => :found(access.viewer_for(state, caller, studio).reply(state, id))
-  }
+fn Secret.remove_from(self, edit state: State) { state.replies.remove((@coach, @id)) }
+
+fn Secret.add_to(self, edit state: State) {
+  state.replies.put((@coach, @id), Private(@coach, @reply))
 }
 
-// The outcome is the same with a reply as without it, unless the caller is its student or the
-// coach.
-pub fn hidden_reply_changes_no_outcome(
+type Outcome<T> = answered(T) | refused(error.Error)
+
+fn outcome<T>(ask: fn() -> T fails error.Error) -> Outcome<T> {
+  :answered(ask() catch refusal { return :refused(refusal) })
+}
+
+// Deleting a reply begins with this lookup.
+pub fn is_hidden_by_id(
   edit state: State,
+  secret: Secret,
   caller: SignedIn<Text>,
   studio: Str,
-  ask: Ask,
-  secret_key: InStudio,
-  secret: Reply,
+  id: Str,
 ) -> ProofOnly<Bool> fails nothing {
   claim result
 
-  (coach, _) = secret_key
-  if caller.id == secret.student or caller.id == coach { return proof_only(true) }
+  if secret.is_shared_with(caller) { return proof_only(true) }
+  secret.remove_from(edit state)
+  without_it = outcome(() => access.viewer_for(state, caller, studio).reply(state, id))
+  secret.add_to(edit state)
+  with_it = outcome(() => access.viewer_for(state, caller, studio).reply(state, id))
+  proof_only(identical(with_it, without_it))
+}
 
-  // A proof can't compare two walks of a table, so the caller's own lists are left to the claims in
-  // replies.stet and to the tests.
-  if ask is :student_list(student, _) and student == caller.id { return proof_only(true) }
-  if ask is not :by_id(_) and studio == caller.id { return proof_only(true) }
+pub fn is_hidden_in_student_list(
+  edit state: State,
+  secret: Secret,
+  caller: SignedIn<Text>,
+  studio: Str,
+  student: Str,
+  wanted: Wanted,
+) -> ProofOnly<Bool> fails nothing {
+  claim result
 
-  state.replies.remove(secret_key)
-  without_it = outcome_of(state, caller, studio, ask)
-  state.replies.put(secret_key, Private(coach, secret))
-  with_it = outcome_of(state, caller, studio, ask)
+  is_own_list = caller.id == student or caller.id == studio
+  if secret.is_shared_with(caller) or is_own_list { return proof_only(true) }
+  secret.remove_from(edit state)
+  without_it = outcome(() => replies.student_page(state, caller, studio, student, wanted))
+  secret.add_to(edit state)
+  with_it = outcome(() => replies.student_page(state, caller, studio, student, wanted))
+  proof_only(identical(with_it, without_it))
+}
 
-  // Taking each way to ask by itself keeps the search short.
-  prove identical(with_it, without_it) by { cases ask }
+pub fn is_hidden_in_coach_list(
+  edit state: State,
+  secret: Secret,
+  caller: SignedIn<Text>,
+  studio: Str,
+  wanted: Wanted,
+) -> ProofOnly<Bool> fails nothing {
+  claim result
+
+  is_own_list = caller.id == studio
+  if secret.is_shared_with(caller) or is_own_list { return proof_only(true) }
+  secret.remove_from(edit state)
+  without_it = outcome(() => replies.coach_page(state, caller, studio, wanted))
+  secret.add_to(edit state)
+  with_it = outcome(() => replies.coach_page(state, caller, studio, wanted))
   proof_only(identical(with_it, without_it))
 }
