@@ -160,3 +160,19 @@ test "a page that ends early for its work loses no passage" {
     expect pages == ["A1", "A2 A3", "A5 A6", "B1 B2", ""]
   })
 }
+
+test "a student is told to start again if a performance begins between two pages" {
+  with_server(() => {
+    studio = open_studio("cora")
+    sam = studio.enroll("sam")
+    songs = ["A", "B"].map(title => studio.add_piece(title, ["ich = ʔɪç", "dich = dɪç"]))
+    expect studio.add_note("Not ʃ", [spot(songs[0], 1, 3)]).status() == 201
+    expect sam.schedule("2027-03-01T19:00:00Z", [songs[0]]).status() == 201
+    expect sam.schedule("2027-03-20T19:00:00Z", [songs[1]]).status() == 201
+    cursor = sam.client.get("{sam.path}/passages?limit=1").text_at("next")
+
+    // A is now last, so going on from its second line would leave out all of B.
+    wait(day)
+    expect sam.client.get("{sam.path}/passages?from={cursor}").text_at("error") == "bad_cursor"
+  })
+}
