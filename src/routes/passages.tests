@@ -176,3 +176,32 @@ test "a student is told to start again if a performance begins between two pages
     expect sam.client.get("{sam.path}/passages?from={cursor}").text_at("error") == "bad_cursor"
   })
 }
+
+// Every order of some or all of three pieces.
+const orders = "A B C AB AC BA BC CA CB ABC ACB BAC BCA CAB CBA"
+
+test "however the order changes, pages add up to the whole list or say to start again" {
+  with_server(() => {
+    studio = open_studio("cora")
+    sam = studio.enroll("sam")
+    songs = ["A", "B", "C"].map(title => studio.add_piece(title, ["ich = ʔɪç", "dich = dɪç"]))
+    expect studio.add_note("Not ʃ", [spot(songs[0], 1, 3)]).status() == 201
+    for song in songs { sam.learn(song) }
+    first_pages = [1, 2, 3, 4, 5].map(limit => sam.client.get("{sam.path}/passages?limit={limit}"))
+
+    for order in orders.words() {
+      for song in songs { _ = sam.client.delete("{sam.path}/pieces/{song}") }
+      for title in order.bytes { sam.learn(songs[Int(title - 'A')]) }
+      whole = seen_by(sam)
+      for first in first_pages {
+        rest = sam.client.get("{sam.path}/passages?from={first.text_at("next")}")
+        if rest.status() == 200 {
+          expect outline(first) + outline(rest) == whole
+        } else {
+          reached = "ABC"[..outline(first).size / 2 + 1]
+          expect rest.text_at("error") == "bad_cursor" and not order.starts_with(reached)
+        }
+      }
+    }
+  })
+}
