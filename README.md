@@ -105,7 +105,8 @@ path shows the repertoire, and `DELETE` ends the enrollment.
 | `GET`, `POST /replies` | `{note, text}` |
 
 A list takes `?limit=` and `?from=`, and returns `{items, next}`. Pass `next` as `from` until it's
-null: in a very large studio, a page of passages can be short or even empty.
+null: in a very large studio, a page of passages can be short or even empty. If a page of passages
+is refused with `bad_cursor`, the order of the pieces has changed, so start again.
 
 An error is `{error, message}`. A clash is a 409 whose `error` is `clash`, and whose `detail` lists
 each `exception` that can't be kept out, with the `examples` that bring it in.

@@ -20,7 +20,8 @@ fn set_up_customer(name: Str) -> Customer {
   studio = open_studio(name)
   (student, leaver) = (studio.enroll("{name}-student"), studio.enroll("{name}-leaver"))
   song = studio.add_piece("{name}'s draft", ["ich = ʔɪç"])
-  revised = piece_json("{name}'s song", ["ich dich mich ach doch = ʔɪç dɪç mɪç ʔax dɔx"])
+  line = "ich dich mich ach doch = ʔɪç dɪç mɪç ʔax dɔx"
+  revised = piece_json("{name}'s song", [line, line])
   expect studio.coach.put("{studio.path}/pieces/{song}", revised).status() == 200
   endings = List.filled_by(5, index => spot(song, index + 1, 3))
   note = studio.add_note("{name}'s note", endings[..3], endings[3..]).text_at("id")
@@ -37,8 +38,9 @@ fn set_up_customer(name: Str) -> Customer {
     expect singer.client.post("{singer.path}/replies", reply).status() == 201
   }
 
-  expect studio.get("/notes/{note}/passages?from={song}.1").status() == 200
-  expect student.client.get("{student.path}/passages?from={song}.1").status() == 200
+  cursor = studio.get("/notes/{note}/passages?limit=1").text_at("next")
+  expect studio.get("/notes/{note}/passages?from={cursor}").status() == 200
+  expect student.client.get("{student.path}/passages?from={cursor}").status() == 200
   Customer {
     people: [studio.coach, student.client],
     refused: [

@@ -1,6 +1,8 @@
 // Passages, which are the lines of a piece that have notes in them.
+import codec
 import error
 import json { Json }
+import sha256
 import server/http { Request, SignedIn }
 import server/verbs { Verbs }
 import /src/access { Viewer }
@@ -220,19 +222,27 @@ spec fn has_no_repeats(order: [Assignment]) -> Bool {
   }
 }
 
+// The order changes with the repertoire and with the time. Going on from a piece that has moved
+// would skip or repeat others, so a cursor also says which pieces came before its own.
 fn write_cursor(position: Position, order: [Assignment]) -> Text {
   require position.index < order.size
   claim if has_no_repeats(order) { read_cursor(result, order) == position }
 
-  "{order[position.index].piece}.{position.line}"
+  "{order[position.index].piece}.{fingerprint(order[..position.index])}.{position.line}"
+}
+
+fn fingerprint(order: [Assignment]) -> Text {
+  codec.hex(sha256.sha256(order.map(assignment => assignment.piece).join(" "))[..8])
 }
 
 fn read_cursor(cursor: Str, order: [Assignment]) -> Position {
   claim if cursor.is_empty() { succeeds and result == Position { index: 0, line: 1 } }
 
   if cursor.is_empty() { return Position { index: 0, line: 1 } }
-  (piece, digits) = cursor.cut_last('.')
+  (head, digits) = cursor.cut_last('.')
+  (piece, passed) = head.cut_last('.')
   if order.find_where(assignment => assignment.piece == piece) is some(index)
+      and passed == fingerprint(order[..index])
       and digits?.to_int() is some(line)
       and line >= 1 {
     return Position { index, line }

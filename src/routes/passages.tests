@@ -127,12 +127,14 @@ test "pages of any size have each passage once" {
       expect seen == ["A 1: ich", "A 2: dich", "B 1: ich", "B 2: dich"]
     }
 
-    for cursor in ["gone.1", "{songs[0]}.0", songs[0]] {
+    second_page = sam.client.get("{sam.path}/passages?limit=1").text_at("next")
+    (in_first_song, _) = second_page.cut_last('.')
+    for cursor in ["gone.1", "{in_first_song}.0", in_first_song, songs[0]] {
       expect sam.client.get("{sam.path}/passages?from={cursor}").text_at("error") == "bad_cursor"
     }
 
     // A piece may have been shortened since the cursor was made.
-    expect outline(sam.client.get("{sam.path}/passages?from={songs[0]}.9"))
+    expect outline(sam.client.get("{sam.path}/passages?from={in_first_song}.9"))
       == ["B 1: ich", "B 2: dich"]
   })
 }
