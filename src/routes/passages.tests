@@ -207,3 +207,27 @@ test "however the order changes, pages add up to the whole list or say to start 
     }
   })
 }
+
+test "a page doesn't send long notes again for each of 50 lines" {
+  with_server(() => {
+    studio = open_studio("cora")
+    sam = studio.enroll("sam")
+    song = studio.add_piece("Lied", List.filled(50, "ich = ʔɪç"[..]))
+    sam.learn(song)
+    for _ in 0..20 {
+      expect studio.add_note("語".repeat(2_000), [spot(song, 1, 3)]).status() == 201
+    }
+
+    expect sam.client.get("{sam.path}/passages").body.size < 1_200_000
+  })
+}
+
+test "a search through long lines with few sounds ends its page early" {
+  with_server(() => {
+    studio = open_studio("cora")
+    note = studio.add_note("Round", [spot(studio.add_piece("O", ["o = o"]), 1, 1)]).text_at("id")
+    line = "{"! ".repeat(100)}a = a"
+    for _ in 0..6 { _ = studio.add_piece("Ah", List.filled(500, line[..])) }
+    expect studio.get("/notes/{note}/passages").json_at("next") != "null"
+  })
+}
