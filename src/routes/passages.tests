@@ -231,3 +231,23 @@ test "a search through long lines with few sounds ends its page early" {
     expect studio.get("/notes/{note}/passages").json_at("next") != "null"
   })
 }
+
+test "whatever makes passages large, a page has under 1 MB before its last one" {
+  // JSON takes six bytes for this character.
+  (short, long) = ("a".repeat(1), "\u{1}".repeat(300))
+  (word, text) = (each(short, long), each(short, long).repeat(6))
+  (sound_count, note_count) = (each(3, 80), each(1, 10))
+  with_server(() => {
+    studio = open_studio("cora")
+    sam = studio.enroll("sam")
+    line = "{word} = {"a".repeat(sound_count)}"
+    song = studio.add_piece("Lied", List.filled(60, line[..]))
+    sam.learn(song)
+    examples = [1, 2, sound_count].map(sound => spot(song, 1, Ordinal(sound)))
+    for _ in 0..note_count { expect studio.add_note(text, examples).status() == 201 }
+
+    page = json.decode<Page<Passage>>(sam.client.get("{sam.path}/passages?limit=200").body)
+    expect page.items[..page.items.size - 1].sum(found => json.encode(found).size) < 1_000_000
+    expect (page.next is none) == (page.items.size == 60)
+  })
+}
