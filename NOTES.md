@@ -37,6 +37,7 @@
   time, the one that was scheduled first goes first. Other pieces follow in the order of adding.
 - A cursor for passages is refused if the pieces up to its own have changed or moved. It keeps its
   line number if the coach revises that piece, so adding or removing a line shifts the next page.
+- A page of passages ends once it has reached 1 MB, whatever its `limit`.
 - The coach can write in a student's replies, and either of the two can delete one. They're listed
   newest first. A student can still reply to a note that no longer reaches their pieces.
 - Replies are deleted with their note, or when their student leaves. A coach who closes her account

@@ -6,7 +6,7 @@ import sha256
 import server/http { Request, SignedIn }
 import server/verbs { Verbs }
 import /src/access { Viewer }
-import /src/diction/lyrics { Ordinal }
+import /src/diction/lyrics { Line, Ordinal }
 import /src/diction/repertoire { Assignment }
 import /src/diction/travel { NotedPlace, TravelingNote }
 import /src/state { database, Piece, State }
@@ -81,8 +81,19 @@ fn traveling_note(state: State, viewer: Viewer, id: Str) -> TravelingNote {
 // A page ends early once it has taken this much work, so that even the largest studio is answered
 // promptly. The unit is one comparison of a note with a sound.
 const work_per_page = 50_000_000
-const work_to_describe_sound = 100
+const work_to_read_char = 100
 const work_to_show_note = 5_000
+const work_to_send_byte = 50
+
+fn work_to_search(line: Line, note_count: Int) -> Int {
+  (written, transcribed) = (line.text.char_count(), line.ipa.char_count())
+  (written + transcribed) * work_to_read_char + transcribed * note_count
+}
+
+fn work_to_send(found: Passage) -> Int {
+  found.places.sum(place => place.notes.size) * work_to_show_note
+    + json.encode(found).size * work_to_send_byte
+}
 
 fn find_page(
   state: State,
@@ -179,10 +190,11 @@ fn walk(
         return Stretch { passages, end: Position { index, line } }
       }
 
-      work += piece.lyrics.lines[line - 1].ipa.char_count() * (work_to_describe_sound + notes.size)
-      work += shown.sum(place => place.notes.size) * work_to_show_note
+      work += work_to_search(piece.lyrics.lines[line - 1], notes.size)
       if not shown.is_empty() {
-        passages.push(passage(assignment, piece, line, shown, notes))
+        found = passage(assignment, piece, line, shown, notes)
+        work += work_to_send(found)
+        passages.push(found)
       }
     }
   }
