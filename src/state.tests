@@ -1,5 +1,6 @@
 // These tests break each rule in `State.rules` on purpose. The routes never do, so nothing else
 // would notice if a rule were weakened or removed.
+import tasks
 import ./diction/lyrics { Line }
 import ./diction/reach { Marks }
 import ./diction/repertoire { Performance }
@@ -15,8 +16,8 @@ fn sample_state() -> State {
   state
 }
 
-fn put_note(edit state: State, id: Str) {
-  marks = Marks { examples: sample_lyrics().places("song", 1)[2..], exceptions: [] }
+fn put_note(edit state: State, id: Str, transcription: Str = "ʔɪç") {
+  marks = Marks { examples: sample_lyrics(transcription).places("song", 1)[2..], exceptions: [] }
   :found(found) = reach.find(marks) else panic("one mark can't clash")
   state.notes.put(("cora", id), Private("cora", Note { text: "Not ʃ", reach: found }))
 }
@@ -143,4 +144,15 @@ test "pieces are limited" {
 
 test "notes are limited" {
   expect_quota(1_000, (state, n) => put_note(edit state, "{n}"))
+}
+
+// Each page of passages reads all of its studio's notes.
+test "reading 1,000 notes of 50 marks takes under 1 MB" {
+  var state = State {}
+  put_note(edit state, "note", "a".repeat(52))
+  count = tasks.isolated(limits: tasks.Limits { memory: 1_000_000 }, () => {
+    List.filled_by(1_000, _ => state.notes.get(("cora", "note"))).count(row => row is not none)
+  })
+
+  expect count == 1_000
 }
