@@ -19,8 +19,10 @@ fn is_written(text: Str, max_chars: Int) -> Bool {
 pub data Studio { name: Title }
 
 pub data Piece { title: Title, lyrics: Lyrics }
-pub data Note { text: Message, reach: Reach }
 pub data Student { name: Text, repertoire: Repertoire = Repertoire {} }
+
+// Each page of passages reads all of its studio's notes, so their marks are shared and not copied.
+pub data Note { text: Message, reach: Frozen<Reach> }
 
 // A message about a note between a student and the coach, either of whom may be its author.
 pub data Reply { note: Text, student: Text, author: Text, text: Message, sent_at: Moment }

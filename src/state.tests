@@ -19,7 +19,7 @@ fn sample_state() -> State {
 fn put_note(edit state: State, id: Str, transcription: Str = "ʔɪç") {
   marks = Marks { examples: sample_lyrics(transcription).places("song", 1)[2..], exceptions: [] }
   :found(found) = reach.find(marks) else panic("one mark can't clash")
-  state.notes.put(("cora", id), Private("cora", Note { text: "Not ʃ", reach: found }))
+  state.notes.put(("cora", id), Private("cora", Note { text: "Not ʃ", reach: Frozen.of(found) }))
 }
 
 fn sample_lyrics(transcription: Str = "ʔɪç") -> Lyrics {

@@ -3,7 +3,7 @@ import json { Json }
 import ./lyrics { Lyrics, Ordinal, Place, Spot }
 import ./reach { Reach }
 
-pub data TravelingNote { id: Text, text: Text, reach: Reach }
+pub data TravelingNote { id: Text, text: Text, reach: Frozen<Reach> }
 
 // A place as a student sees it, with the ids of the notes that appear there.
 pub data NotedPlace is Json { spot: Spot, word: Text, symbol: Text?, notes: List<Text> }

@@ -11,7 +11,7 @@ fn sample(language: lyrics.Language) -> Lyrics {
 fn note_on_first_sound() -> TravelingNote {
   marks = Marks { examples: sample("it").places("source", 1)[..1], exceptions: [] }
   :found(found) = reach.find(marks) else panic("one mark can't clash")
-  TravelingNote { id: "bright", text: "Keep it bright", reach: found }
+  TravelingNote { id: "bright", text: "Keep it bright", reach: Frozen.of(found) }
 }
 
 test "a note reaches every word of the longest line, in order" {

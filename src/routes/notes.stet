@@ -128,7 +128,11 @@ fn create(caller: SignedIn<Text>, request: Request, studio: Str, new: NewNote) -
   database.write(request, caller, (state, tx) => {
     coach = access.coach_for(state, caller, studio)
     examples = [new.spot] + new.examples
-    note = Note { text: new.text, reach: reach_of(state, coach, examples, new.exceptions) }
+    note = Note {
+      text: new.text,
+      reach: Frozen.of(reach_of(state, coach, examples, new.exceptions)),
+    }
+
     id = tx.new_id()
     state.notes.insert(coach.key(id), Private(studio, note))
     http.json_of(201, note_view(id, note))
@@ -185,7 +189,7 @@ fn revise(
     exceptions = revision.kept(marks.exceptions) + revision.add_exceptions
     revised = Note {
       text: revision.text else current.text,
-      reach: reach_of(state, coach, examples, exceptions),
+      reach: Frozen.of(reach_of(state, coach, examples, exceptions)),
     }
 
     state.notes.put(coach.key(note), Private(studio, revised))
