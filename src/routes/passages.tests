@@ -251,3 +251,21 @@ test "whatever makes passages large, a page has under 1 MB before its last one" 
     expect (page.next is none) == (page.items.size == 60)
   })
 }
+
+test "a note reaches the same sound in either of its IPA spellings" {
+  with_server(() => {
+    studio = open_studio("cora")
+    for (first, second) in [
+      ("ŋ\u{329}", "ŋ\u{30d}"),
+      ("y\u{32f}", "y\u{311}"),
+      ("ɡ\u{325}", "ɡ\u{30a}"),
+      ("t͡sʲ", "tʲ͡sʲ"),
+      ("ɚ", "ə˞"),
+    ] {
+      (one, two) = ("one = {first}", "two = {second}")
+      song = studio.add_piece("Lied", [one, two])
+      note = studio.add_note("Hm", [spot(song, 1, 1)]).text_at("id")
+      expect outline(studio.get("/notes/{note}/passages")) == ["Lied 1: one", "Lied 2: two"]
+    }
+  })
+}
