@@ -114,3 +114,48 @@ test "a tied sound has its first letter's qualities, and the marks of both" {
   expect_marked("t͡s", "t͡sʲ", class => class.is_palatalized = true)
   expect class_of("tʲ͡s") == class_of("t͡sʲ")
 }
+
+// Every character that can follow a letter without beginning another sound.
+fn all_marks() -> List<Char> {
+  var marks = List<Char>()
+  for code in 0..0x2100 {
+    char = Char.of(u32(code)) else panic("that's below the surrogates")
+    words = ipa.parse("k{char}") catch _ { continue }
+    if not words[0].syllables[0].sounds[0].marks.is_empty() { marks.push(char) }
+  }
+
+  marks
+}
+
+test "marks that give a sound the same quality give it the same symbol" {
+  plain = class_of(each("a", "n", "t"))
+  letter = plain.symbol else panic("a sound has a symbol")
+  var symbols = Map<SoundClass, Text?>()
+  for mark in all_marks() {
+    marked = class_of("{letter}{mark}")
+    qualities = SoundClass { ..marked, symbol: plain.symbol }
+    if qualities != plain {
+      expect symbols.get_or_insert(qualities, marked.symbol) == marked.symbol
+    }
+  }
+}
+
+test "any mark means the same wherever it's typed in its sound" {
+  for mark in all_marks() {
+    expect class_of("t{mark}\u{361}s") == class_of("t\u{361}s{mark}")
+    if class_of("t{mark}").is_long == false {
+      expect class_of("t{mark}\u{361}s{mark}") == class_of("t\u{361}s{mark}")
+    }
+
+    for (whole, base, part) in [
+      ("ç", "c", "\u{327}"),
+      ("ɚ", "ə", "˞"),
+      ("ɝ", "ɜ", "˞"),
+      ("ɫ", "l", "\u{334}"),
+    ] {
+      expect class_of("{whole}{mark}").letter == whole
+      expect class_of("{base}{part}{mark}") == class_of("{whole}{mark}")
+      expect class_of("{base}{mark}{part}") == class_of("{whole}{mark}")
+    }
+  }
+}
