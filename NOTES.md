@@ -27,6 +27,10 @@
   doesn't count as either.
 - A tied sound takes its qualities from its first letter, except that a plosive tied to a fricative
   is an affricate. A mark on either letter applies to the whole sound.
+- IPA's two ways to write one sound are equal, and are shown as the first of each pair: y̯ and y̑, ŋ̩
+  and ŋ̍, ɡ̥ and ɡ̊, ɚ and ə˞, ɝ and ɜ˞, ɫ and l̴, t͡sʲ and tʲ͡sʲ.
+- A release that reads IPA differently updates the stored notes when it first starts. A note whose
+  marks would then clash is left as it was, and may appear nowhere until the coach revises it.
 - A mark in another language than the note's is refused with 422, even if it's an exception.
 - The spot that a note was posted on is its first example, and can't be unmarked.
 - A piece can't be deleted while a note marks it, or revised so that a marked spot's number, word,

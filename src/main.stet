@@ -34,8 +34,17 @@ import ./routes/studios
 import ./state { database }
 
 // A route can only read a stored row through access.stet, for someone who belongs to its studio.
-claim never uses private_rows.read_as except [access.viewer_for, state.State.rules]
-claim never uses private_rows.Private.read except [access.Viewer.open, state.State.rules]
+claim never uses private_rows.read_as except [
+  access.viewer_for,
+  state.State.rules,
+  state.reread_notes,
+]
+
+claim never uses private_rows.Private.read except [
+  access.Viewer.open,
+  state.State.rules,
+  state.reread_notes,
+]
 
 // A studio's rows are opened in just these ways, so a reply always goes through `Viewer.reply`.
 claim never uses access.Viewer.open except [
@@ -80,6 +89,7 @@ pub fn main() {
   // Check the settings first, since opening the data may upgrade it, and that can't be undone.
   http_config.validate(host)
   with saved_state.Store = database.open() {
+    state.reread_notes()
     cores.each(config.core_count(port), _ => {
       http.serve(
         host,

@@ -3,10 +3,11 @@
 // A coach has one studio, whose id is her member id. Every row is private to its studio.
 import unicode
 import server/private_rows { Private }
+import server/rules
 import server/saved_state { Tx }
 import server/store
 import ./diction/lyrics { Lyrics, Place }
-import ./diction/reach { Reach }
+import ./diction/reach { Marks, Reach }
 import ./diction/repertoire { Repertoire }
 
 pub type Title = Text where is_written(it, 200), "must have 1 to 200 characters"
@@ -69,11 +70,50 @@ pub type State {
   pub pieces: store.Table<InStudio, Private<Piece>> = store.Table(),
   pub notes: store.Table<InStudio, Private<Note>, store.InMemory, NoteIndexes> = store.Table(),
   pub replies: store.Table<InStudio, Private<Reply>, store.InMemory, ReplyIndexes> = store.Table(),
+  phonetics_version: Int = 1,
 }
 
 pub State is store.Tables
 
 pub const database = saved_state.Database<State>.new()
+
+// A note stores its marks' descriptions, so raise this whenever a sound is read or classed anew.
+const current_phonetics_version = 2
+
+// Brings the notes up to that version. It's safe to run this again after a crash.
+pub fn reread_notes() {
+  saved = database.state()
+  if saved.phonetics_version == current_phonetics_version { return }
+  for key in saved.notes.all().keys() {
+    note = saved.reread_note(key) else continue
+    database.change(rules.no_caller(), (state, _) => state.notes.put(key, Private(key.0, note)))
+  }
+
+  database.change(rules.no_caller(), (state, _) => {
+    state.phonetics_version = current_phonetics_version
+  })
+}
+
+// Returns none if the note should stay as it is. That includes one whose marks would now clash,
+// which the coach is told when she next revises it.
+fn State.reread_note(self, key: InStudio) -> Note? {
+  reader = private_rows.read_as(key.0)
+  stored = try @notes.get(key)
+  note = stored.read(reader) else panic("a row is stored under its own studio")
+  marks = Marks {
+    examples: note.reach.marks.examples.map(place => @reread_place(reader, place)),
+    exceptions: note.reach.marks.exceptions.map(place => @reread_place(reader, place)),
+  }
+
+  if marks == note.reach.marks { return none }
+  :found(found) = reach.find(marks) else return none
+  Note { ..note, reach: Frozen.of(found) }
+}
+
+fn State.reread_place(self, reader: private_rows.Reader, place: Place) -> Place {
+  stored = @pieces.get((reader.owner, place.spot.piece))
+  stored?.read(reader)?.lyrics.place_at(place.spot) else panic("lyrics don't change under a mark")
+}
 
 pub fn State.remove_student(edit self, studio: Str, student: Str) {
   @students.remove((studio, student))
@@ -88,7 +128,15 @@ pub fn State.remove_note(edit self, studio: Str, note: Str) {
 // Deletes some of a closed account's data, and returns whether there may be more.
 pub fn State.remove_member_batch(edit self, edit tx: Tx, _member_id: Str) -> Bool {
   // A new table won't compile until it's listed here.
-  State { studios: _, invitations: _, students: _, pieces: _, notes: _, replies: _ } = self
+  State {
+    studios: _,
+    invitations: _,
+    students: _,
+    pieces: _,
+    notes: _,
+    replies: _,
+    phonetics_version: _,
+  } = self
 
   member = tx.user_id
   if @students.all_with_key(it => it.member, member).limit(1).keys() is [(studio, _)] {
@@ -110,12 +158,13 @@ pub State is saved_state.Stored {
 
   fn rules(before: State, after: State, edit tx: Tx) {
     // A new table won't compile until it's listed here.
-    State { studios, invitations, students, pieces, notes, replies } = after
+    State { studios, invitations, students, pieces, notes, replies, phonetics_version: _ } = after
     user = copy tx.user_id
 
+    is_rereading = user.is_empty() and before.phonetics_version != current_phonetics_version
     only_coach = studios.all_changes(before.studios, (studio, _, _) => studio == user)
       and pieces.all_changes(before.pieces, ((studio, _), _, _) => studio == user)
-      and notes.all_changes(before.notes, ((studio, _), _, _) => studio == user)
+      and notes.all_changes(before.notes, ((studio, _), _, _) => studio == user or is_rereading)
     tx.guard_rule("only its coach changes a studio, its pieces and its notes", only_coach)
 
     coach_invites = invitations.all_changes(before.invitations, ((studio, _), _, new) => {

@@ -156,3 +156,39 @@ test "reading 1,000 notes of 50 marks takes under 1 MB" {
 
   expect count == 1_000
 }
+
+// Adds a note on the first "eu", whose second sound is stored as version 1 spelled it.
+fn state_with_old_note(has_exception: Bool) -> State {
+  var state = State {}
+  sung = Lyrics { language: "de", lines: [Line("eu eu", "ɔy\u{311} ɔy\u{32f}")] }
+  state.pieces.put(("cora", "song"), Private("cora", Piece { title: "Lied", lyrics: sung }))
+  var places = sung.places("song", 1)
+  places[1].description.sound.symbol = "y\u{311}"
+  marks = Marks { examples: [places[1]], exceptions: if has_exception { [places[3]] } else { [] } }
+  :found(found) = reach.find(marks) else panic("the spellings differ")
+  state.notes.put(("cora", "note"), Private("cora", Note { text: "Late", reach: Frozen.of(found) }))
+  state
+}
+
+test "an old note is read again, and then reaches both spellings" {
+  var state = state_with_old_note(false)
+  note = try state.reread_note(("cora", "note"))
+  places = sample_lyrics(each("ɔy\u{311}", "ɔy\u{32f}")).places("aria", 1)
+  expect note.text == "Late" and note.reach.includes(places[1])
+
+  state.notes.put(("cora", "note"), Private("cora", note))
+  expect state.has_marked_places(("cora", "song")) and state.reread_note(("cora", "note")) is none
+}
+
+test "an old note doesn't lose an exception that only differed in its spelling" {
+  expect state_with_old_note(true).reread_note(("cora", "note")) is none
+}
+
+test "the server can only change notes until it has read them again" {
+  var before = sample_state()
+  before.phonetics_version = each(1, current_phonetics_version)
+  var after = copy before, tx = saved_state.fake_tx("", Moment.epoch())
+  put_note(edit after, "another")
+  saved_state.run_rules(before, after, edit tx)
+  expect (tx.broken_rule is none) == (before.phonetics_version == 1)
+}

@@ -15,12 +15,14 @@ pub spec fn Word.sounds(self) -> [Sound] { @syllables.flat_map(syllable => sylla
 pub type Invalid = unknown_symbol(Char) | stray_mark | empty_syllable | undivided_syllables
 
 const tie_bar: Char = '\u{361}'
-const syllabic_marks: [Char; 2] = ['\u{329}', '\u{30d}']
-const non_syllabic_marks: [Char; 2] = ['\u{32f}', '\u{311}']
+const syllabic_mark: Char = '\u{329}'
+const non_syllabic_mark: Char = '\u{32f}'
 
-// Other ways in which people type a symbol. The first puts back the ç that NFD takes apart.
+// Other ways in which people type a symbol. The first three are marks that may go above a letter.
 const respellings: List<(Text, Text)> = [
-  ("c\u{327}", "ç"),
+  ("\u{30d}", "\u{329}"),
+  ("\u{311}", "\u{32f}"),
+  ("\u{30a}", "\u{325}"),
   ("g", "ɡ"),
   ("ε", "ɛ"),
   ("ǝ", "ə"),
@@ -32,6 +34,15 @@ const respellings: List<(Text, Text)> = [
   ("ʧ", "t͡ʃ"),
   ("ʤ", "d͡ʒ"),
 ]
+
+// Letters that can also be typed as another letter with a mark. NFD takes ç apart like that too.
+table composed(letter: Char, mark: Char) -> Char? {
+  'c' | '\u{327}' => 'ç'
+  'l' | '\u{334}' => 'ɫ'
+  'ə' | '˞'       => 'ɚ'
+  'ɜ' | '˞'       => 'ɝ'
+  _   | _         => none
+}
 
 pub fn parse(transcription: Str) -> List<Word> {
   var text = unicode.nfd(transcription)
@@ -74,12 +85,13 @@ fn split_stress(text: Str) -> (Stress, Str) {
 }
 
 fn parse_sounds(syllable: Str) -> List<Sound> {
-  var sounds = List<Sound>(), is_tying = false
+  var sounds = List<Sound>(), is_tying = false, on_first_half = List<Char>()
   for char in syllable.chars {
     is_letter = chart.letter(char) is not none
     if not is_letter and not is_mark(char) { fail Invalid.unknown_symbol(char) }
     if is_letter and not is_tying {
       sounds.push(Sound { letter: char })
+      on_first_half.clear()
       continue
     }
 
@@ -87,12 +99,13 @@ fn parse_sounds(syllable: Str) -> List<Sound> {
     edit sound = sounds[sounds.size - 1]
     if is_letter {
       sound.tied_to = char
+      on_first_half = copy sound.marks
       is_tying = false
     } else if char == tie_bar {
       if is_tying or sound.tied_to is not none { fail Invalid.stray_mark }
       is_tying = true
-    } else {
-      sound.marks.insert(sound.marks.partition_point(mark => mark < char), char)
+    } else if not on_first_half.has(char) {  // A mark on both halves, as in tʲ͡sʲ, counts once.
+      sound.add_mark(char)
     }
   }
 
@@ -100,6 +113,14 @@ fn parse_sounds(syllable: Str) -> List<Sound> {
   if sounds.is_empty() { fail Invalid.empty_syllable }
   if has_two_peaks(sounds) { fail Invalid.undivided_syllables }
   sounds
+}
+
+fn Sound.add_mark(edit self, mark: Char) {
+  if composed(@tied_to else @letter, mark) is some(whole) {
+    if @tied_to is none { @letter = whole } else { @tied_to = whole }
+  } else {
+    @marks.insert(@marks.partition_point(other => other < mark), mark)
+  }
 }
 
 // Combining diacritics, and modifier letters such as ʰ, ʲ and ː.
@@ -118,8 +139,8 @@ pub fn Sound.is_vowel(self) -> Bool { chart.letter(@letter) is some(:vowel(_, _)
 
 // Whether a syllable can be sung on this sound. In a tied diphthong, only one half is a glide.
 pub fn Sound.is_syllabic(self) -> Bool {
-  if not @is_vowel() { return @marks.any(mark => syllabic_marks.has(mark)) }
-  @tied_to is not none or not @marks.any(mark => non_syllabic_marks.has(mark))
+  if not @is_vowel() { return @marks.has(syllabic_mark) }
+  @tied_to is not none or not @marks.has(non_syllabic_mark)
 }
 
 pub Sound is Shown {

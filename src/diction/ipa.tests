@@ -32,6 +32,12 @@ test "the same sounds are equal however they're typed" {
   expect parse("ʣa ʧa ʤa") == parse("d͡za t͡ʃa d͡ʒa")
   expect parse("\u{3b5} \u{1dd}") == parse("\u{25b} \u{259}")
   expect parse("ʃːʲi") == parse("ʃʲːi")
+  expect parse("ɡ\u{30a} ŋ\u{30d} y\u{311}") == parse("ɡ\u{325} ŋ\u{329} y\u{32f}")
+}
+
+test "sounds that only look alike stay apart" {
+  expect parse("aːː") != parse("aː")
+  expect outline("c͡ça") == "c͡ç a"
 }
 
 test "a transcription that can't be read is refused" {

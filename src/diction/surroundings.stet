@@ -159,10 +159,10 @@ fn classify(sound: Sound) -> SoundClass {
 const nasal_mark: Char = '\u{303}'
 const dental_mark: Char = '\u{32a}'
 const voiced_mark: Char = '\u{32c}'
-const voiceless_marks: [Char; 2] = ['\u{325}', '\u{30a}']
+const voiceless_mark: Char = '\u{325}'
 
 fn is_voiced(sound: Sound) -> Bool {
-  if sound.marks.any(mark => voiceless_marks.has(mark)) { return false }
+  if sound.marks.has(voiceless_mark) { return false }
   sound.marks.has(voiced_mark) or not chart.voiceless.has(sound.letter)
 }
 

@@ -82,18 +82,9 @@ test "a mark changes its own quality, and no other" {
   expect_marked("k", "kʰ", class => class.is_aspirated = true)
   expect_marked("d", "d\u{32a}", class => class.articulation = :dental)
   expect_marked("s", "s\u{32c}", class => class.is_voiced = true)
-  for voiceless in ["ɡ\u{325}", "ɡ\u{30a}"] {
-    expect_marked("ɡ", voiceless, class => class.is_voiced = false)
-  }
-
-  for syllabic in ["ŋ\u{329}", "ŋ\u{30d}"] {
-    expect_marked("ŋ", syllabic, class => class.is_syllabic = true)
-  }
-
-  for glide in ["y\u{32f}", "y\u{311}"] {
-    expect_marked("y", glide, class => class.is_syllabic = false)
-  }
-
+  expect_marked("ɡ", "ɡ\u{325}", class => class.is_voiced = false)
+  expect_marked("ŋ", "ŋ\u{329}", class => class.is_syllabic = true)
+  expect_marked("y", "y\u{32f}", class => class.is_syllabic = false)
   for other in ["kʷ", "kˑ", "kⁿ", "kᵊ", "kᶣ", "k\u{31a}"] {
     expect_marked("k", other, _ => {})
   }
@@ -143,10 +134,7 @@ test "marks that give a sound the same quality give it the same symbol" {
 test "any mark means the same wherever it's typed in its sound" {
   for mark in all_marks() {
     expect class_of("t{mark}\u{361}s") == class_of("t\u{361}s{mark}")
-    if class_of("t{mark}").is_long == false {
-      expect class_of("t{mark}\u{361}s{mark}") == class_of("t\u{361}s{mark}")
-    }
-
+    expect class_of("t{mark}\u{361}s{mark}") == class_of("t\u{361}s{mark}")
     for (whole, base, part) in [
       ("ç", "c", "\u{327}"),
       ("ɚ", "ə", "˞"),
