@@ -126,8 +126,8 @@ The numbers are those of the rules in NOTES.md.
   At any other place in a line, it appears just when its description fits (1, 2, 5).
 - The practice order has a student's pieces and no others, sorted by their next performance (6).
 - A page of passages has every line with a note between its two cursors, in the order of the pieces
-  that it's given, and no other line. The next page starts where it ends, as long as that order and
-  the lyrics stay the same (5, 6).
+  that it's given, and no other line. Each passage has the text of every note that it names. The
+  next page starts where this one ends, as long as that order and the lyrics stay the same (5, 6).
 - A stored reply is only handed to its student or the studio's coach. Anyone else who asks for it by
   its id, or asks for a list that isn't their own, gets the same refusal whether or not it exists
   (7).

@@ -176,6 +176,11 @@ fn walk(
     }
   }
 
+  // A student can read each note that a passage names.
+  claim if succeeds {
+    every found in result.passages { has_texts(found, notes) }
+  }
+
   claim if succeeds and has_no_repeats(order) { follows_order(result.passages, order) }
 
   var passages = List<Passage>(), work = 0
@@ -210,6 +215,14 @@ spec fn is_between(start: Position, index: Int, line: Int, end: Position) -> Boo
 spec fn has_passage(passages: [Passage], piece: Str, line: Int, places: [NotedPlace]) -> Bool {
   any found in passages {
     found.piece == piece and found.line == line and found.places == places
+  }
+}
+
+spec fn has_texts(found: Passage, notes: [TravelingNote]) -> Bool {
+  every note in notes {
+    if any place in found.places { place.notes.has(note.id) } {
+      found.notes.has(NoteText { id: note.id, text: note.text })
+    }
   }
 }
 
@@ -273,12 +286,7 @@ fn passage(
   claim result.piece == assignment.piece and result.line == line and result.places == places
 
   // It has the text of each note in its places, and of no other.
-  claim every note in all_notes {
-    if any place in places { place.notes.has(note.id) } {
-      result.notes.has(NoteText { id: note.id, text: note.text })
-    }
-  }
-
+  claim has_texts(result, all_notes)
   claim every shown in result.notes {
     any place in places { place.notes.has(shown.id) }
   }
