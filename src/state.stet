@@ -86,10 +86,14 @@ pub fn reread_notes() {
   if saved.phonetics_version == current_phonetics_version { return }
   for key in saved.notes.all().keys() {
     note = saved.reread_note(key) else continue
-    database.change(rules.no_caller(), (state, _) => state.notes.put(key, Private(key.0, note)))
+    database.change(rules.no_caller(), (state, tx) => {
+      tx.allow_when_full()
+      state.notes.put(key, Private(key.0, note))
+    })
   }
 
-  database.change(rules.no_caller(), (state, _) => {
+  database.change(rules.no_caller(), (state, tx) => {
+    tx.allow_when_full()
     state.phonetics_version = current_phonetics_version
   })
 }
