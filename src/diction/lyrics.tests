@@ -33,3 +33,10 @@ test "a language is a lower-case tag" {
   expect is_language_tag(each("de", "nap", "la-va", "es-419"))
   expect not is_language_tag(each("", "DE", "german", "de-", "de--at", "de-AT", "de ", "12"))
 }
+
+// A stored line is parsed whenever it's read, and panics if that fails. So to refuse more than
+// today, test for it in `Line.new`, and leave `ipa.parse` able to read what was stored.
+test "a stored line can be read, even if its syllables are doubtful" {
+  stored = Line { text: "word", ipa: each("ˈfraʊ̯ən", "ˈzeːn̩", "atɪ̯", "ˈmiːo", "l'a.mur") }
+  expect stored.sound_count() >= 3
+}
