@@ -1,12 +1,23 @@
 # Notes
 
 ## Open questions
+- **May anyone open a studio?** Here anyone who can reach the server can, and the quotas let one
+  studio's pieces and notes take 300 MB. Three accounts can fill a 1 GB server in 20 seconds, and
+  then nobody can add anything. The alternative is for the operator to approve each coach.
 - **Should a mark that clashes be kept?** The spec says only that the coach is told. Here the whole
   request is refused, and the note stays as it was. The description is already the narrowest, so an
   exception at a place where the note now appears always clashes, until she unmarks an example.
 - **How far do a sound's surroundings go?** Here a spot is one sound, and its surroundings are the
   sound on each side, its syllable's stress, and its position in the syllable and the word. They
   stop at the word's edge, unless the coach links two words with ‿.
+- **Should more forgotten dots be refused?** ˈfraʊ̯ən, ˈzeːn̩, ˈmiːo and atɪ̯ are each taken as one
+  syllable, so a note on the ə of ˈfraʊ̯.ən misses the first. Refusing a vowel after a glide would
+  catch that, but would also refuse the English faɪ̯ə as one syllable.
+- **Should styles of transcription match each other?** Here nɪçt differs from ˈnɪçt, and aɪ, aɪ̯, a͡ɪ
+  and a͡ɪ̯ all differ, so the coach has to keep to one style or mark an example of each. Treating
+  them as equal would stop her from telling them apart on purpose.
+- **Should a note's first spot be movable?** It can't be unmarked. So to correct the IPA there, or
+  to add a forgotten line above it, she has to delete the note, which deletes its replies.
 
 ## Rules that must always hold
 1. A note never appears at a spot that I marked as an exception.
@@ -32,7 +43,8 @@
 - A release that reads IPA differently updates the stored notes when it first starts. A note whose
   marks would then clash is left as it was, and may appear nowhere until the coach revises it.
 - A mark in another language than the note's is refused with 422, even if it's an exception.
-- The spot that a note was posted on is its first example, and can't be unmarked.
+- The spot that a note was posted on is its first example, and can't be unmarked. Unmarking a spot
+  that isn't marked does nothing.
 - A piece can't be deleted while a note marks it, or revised so that a marked spot's number, word,
   sound, surroundings or language would change.
 - Deleting a piece takes it out of every repertoire, and dropping one takes it off that student's
@@ -46,8 +58,11 @@
   newest first. A student can still reply to a note that no longer reaches their pieces.
 - Replies are deleted with their note, or when their student leaves. A coach who closes her account
   deletes her whole studio.
+- A write that's repeated with its `idempotency-key` gets its first response, so an author can get
+  their own reply back after it has been deleted.
 - A studio can have 200 students, 200 open invitations, 1,000 pieces and 1,000 notes.
 - A piece can have 500 lines of 300 characters, and 5,000 sounds. A request can have 128 KiB.
 - A note can have 50 marks. A note or a reply can have 2,000 characters, and a title 200.
 - In each studio, a student can have 200 pieces, 50 performances of 50 pieces, and 1,000 replies, of
-  which 50 can be to one note.
+  which 50 can be to one note. Past performances and the coach's answers count until they're
+  deleted.

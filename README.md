@@ -135,7 +135,8 @@ The numbers are those of the rules in NOTES.md.
 **Where the proofs stop.** They trust the server library's sign-in and store, and say nothing of
 panics or timing. They start after the IPA has been read, and take each sound's classes as given.
 They end before the handlers, so it isn't proved that a route passes on the right caller, marks,
-pieces and time, or sends all that it gets back.
+pieces and time, or sends all that it gets back. Nor is it proved that a fair request is accepted,
+or that a list of replies is complete.
 
 **Checked on every save,** and not proved: who may change each row, that a repertoire has only its
 studio's pieces, that it lists each of them once and has all of its programs' pieces, that lyrics
@@ -150,6 +151,9 @@ listed twice.
   performances at the same time.
 - The routes, which src/model.tests compares with a plain model of rules 1 to 6. Other tests cover
   limits, simultaneous requests and crashes.
+- That a cursor is refused once the order has changed, and how large a page can be.
+- Updating a stored note after a change in how IPA is read. A whole start on an earlier release's
+  data has only been tried by hand.
 - That no other request, including a student's own list and any write, lets an outsider tell that a
   student has replied.
 
