@@ -38,3 +38,45 @@ test "once a server with no code has a name, its studios carry on and no more ar
     expect is_not_approved(ask_to_coach(sign_up("dan"), none))
   })
 }
+
+// Where a server listens and what it's called, and whether that keeps it to its own machine.
+const addresses: List<(Text, Text, Bool)> = [
+  ("", "", true),
+  ("127.0.0.1", "", true),
+  ("localhost", "", true),
+  ("0.0.0.0", "", false),
+  ("::", "", false),
+  ("", "diction.example", false),
+  ("", "localhost", false),
+  ("", "*", false),
+  ("0.0.0.0", "diction.example", false),
+]
+
+test "under any settings, a studio is opened just if the operator allows it" {
+  (host, names, is_local) = addresses[each(0..addresses.size)]
+  has_code = each(false, true)
+  with_server(() => {
+    start(["HOST={host}", "HOSTS={names}", "COACH_CODE={if has_code { coach_code } else { "" }}"])
+    member = sign_up("cora")
+    near_misses: List<Text?> = [
+      none,
+      "",
+      coach_code[..19],
+      "{coach_code}!",
+      " {coach_code}",
+      coach_code.upper_ascii(),
+    ]
+    var is_coach = false
+    for code in near_misses + [coach_code] {
+      reply = ask_to_coach(member, code)
+      if (has_code and code == coach_code) or (not has_code and is_local) {
+        expect reply.status() == if is_coach { 409 } else { 201 }
+        is_coach = true
+      } else {
+        expect is_not_approved(reply)
+      }
+
+      expect (member.get("/studios").json_at("coaching") != "null") == is_coach
+    }
+  })
+}
