@@ -1,9 +1,6 @@
 # Notes
 
 ## Open questions
-- **May anyone open a studio?** Here anyone who can reach the server can, and the quotas let one
-  studio's pieces and notes take 300 MB. Three accounts can fill a 1 GB server in 20 seconds, and
-  then nobody can add anything. The alternative is for the operator to approve each coach.
 - **Should a mark that clashes be kept?** The spec says only that the coach is told. Here the whole
   request is refused, and the note stays as it was. The description is already the narrowest, so an
   exception at a place where the note now appears always clashes, until she unmarks an example.
@@ -27,9 +24,13 @@
 5. As a student, I see a note at every matching place in my own pieces, and nowhere else.
 6. The passages for my next performance come first.
 7. Only my coach and I can see my replies.
+8. Where there's a coach code, nobody opens a studio without it.
 
 ## Other rules
-- Any member can open one studio, and can study in any number of other people's.
+- A member can have one studio, and can study in any number of other people's.
+- An empty `COACH_CODE` is too short, but an empty `HOSTS` is unset. `localhost` counts as a
+  loopback address. A server that has no code ignores one that's sent.
+- `not_approved` comes before `has_studio`. Wrong codes aren't counted or slowed.
 - An invitation works once, for seven days. Deleting invitations withdraws all that are open.
 - Languages match only if their tags are equal, so `la`, `la-va` and `lat` are three languages.
   Tags have to be in lower case.

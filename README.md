@@ -13,6 +13,11 @@ description of sound and surroundings that fits her examples, and shows the note
 It listens on `HOST` (127.0.0.1) and `PORT` (8080), and keeps its data in `DATA` (data/). If it's
 reached by a domain name, list that in `HOSTS`.
 
+To decide who coaches, set `COACH_CODE` to a random secret of at least 16 characters, and give it to
+each coach. The server won't start with a shorter one. Without it, anyone may open a studio if
+`HOST` is a loopback address and `HOSTS` is unset, and otherwise nobody may. So behind a proxy, set
+the code or `HOSTS`. Existing studios carry on either way, and students never need the code.
+
 ## A first note
 
 ```sh
@@ -74,7 +79,8 @@ that. The ends of "Tod" and "Lob" give "a voiceless plosive that ends a word aft
 
 `POST /join` and `POST /login` take `{name, password}`, and return the bearer token that the routes
 below need. `POST /logout` ends a session, and `DELETE /me` closes the account. `POST /studios` opens
-your studio with a `{name}`, and `GET /studios` lists those that you coach or study in.
+your studio with `{name, code?}`, or answers 403 `not_approved` if the operator doesn't allow it.
+`GET /studios` lists those that you coach or study in.
 
 These are under `/studios/:studio`:
 
@@ -131,6 +137,7 @@ The numbers are those of the rules in NOTES.md.
 - A stored reply is only handed to its student or the studio's coach. Anyone else who asks for it by
   its id, or asks for a list that isn't their own, gets the same refusal whether or not it exists
   (7).
+- Where there's a coach code, a request to open a studio is approved just when it has that code (8).
 
 **Where the proofs stop.** They trust the server library's sign-in and store, and say nothing of
 panics or timing. They start after the IPA has been read, and take each sound's classes as given.
@@ -151,6 +158,7 @@ listed twice.
   performances at the same time.
 - The routes, which src/model.tests compares with a plain model of rules 1 to 6. Other tests cover
   limits, simultaneous requests and crashes.
+- Reading `COACH_CODE`, `HOST` and `HOSTS`, and that the code stays out of responses and the log.
 - That a cursor is refused once the order has changed, and how large a page can be.
 - Updating a stored note after a change in how IPA is read. A whole start on an earlier release's
   data has only been tried by hand.
@@ -160,6 +168,6 @@ listed twice.
 ## The code
 
 src/diction/ has the phonetics and the matching, with no input or output. src/routes/ has the HTTP
-API, src/access.stet says who may do what, and src/state.stet has the stored data and its rules.
-src/privacy.stet is only a proof. NOTES.md has the open questions, the smaller rules and the
-limits.
+API, src/approval.stet says who may open a studio, src/access.stet says who may do what in one, and
+src/state.stet has the stored data and its rules. src/privacy.stet is only a proof. NOTES.md has the
+open questions, the smaller rules and the limits.

@@ -10,6 +10,8 @@
 // - A piece on a program is left out of the practice order. `State.rules` refuses to save that.
 // - A third person reads a student's reply. The claims below, in access.stet and in privacy.stet
 //   rule that out.
+// - Someone opens a studio without the coach code. A `Studio` is only made with an `Approval`, and
+//   the claims in approval.stet say who gets one.
 
 import cores
 import settings
@@ -21,6 +23,7 @@ import server/members
 import server/private_rows
 import server/saved_state
 import ./access
+import ./approval
 import ./privacy
 import ./routes/accounts
 import ./routes/notes
@@ -78,7 +81,8 @@ fn sign_in(request: http.SignInRequest) -> auth.SignIn<Text> {
   members.identify_caller(request, database.members())
 }
 
-// HOSTS lists the names that the server answers to, and DATA is the folder for its data.
+// HOSTS lists the names that the server answers to, DATA is the folder for its data, and COACH_CODE
+// is what a member needs to open a studio.
 pub fn main() {
   system.private_file_modes()  // so that this machine's other users can't read what it saves
   host = settings.host("HOST") else "127.0.0.1"
@@ -88,7 +92,8 @@ pub fn main() {
 
   // Check the settings first, since opening the data may upgrade it, and that can't be undone.
   http_config.validate(host)
-  with saved_state.Store = database.open() {
+  policy = approval.read_policy(host)
+  with settings.Given = settings.give(policy), saved_state.Store = database.open() {
     state.reread_notes()
     cores.each(config.core_count(port), _ => {
       http.serve(

@@ -55,9 +55,10 @@ fn set_up_customer(name: Str) -> Customer {
 test "each route keeps studios apart" with scenarios {
   set_time_limit(5m)
 
-  // An invitation is meant to work for whoever holds its code.
+  // An invitation is meant to work for whoever holds its code, and a coach code is no studio's.
   access_test.run(with_server, set_up_customer, [
     :shared_input("POST /studios/:studio/students", "code"),
+    :shared_input("POST /studios", "code"),
   ])
 }
 

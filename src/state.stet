@@ -6,6 +6,7 @@ import server/private_rows { Private }
 import server/rules
 import server/saved_state { Tx }
 import server/store
+import ./approval { Approval }
 import ./diction/lyrics { Lyrics, Place }
 import ./diction/reach { Marks, Reach }
 import ./diction/repertoire { Repertoire }
@@ -17,7 +18,10 @@ fn is_written(text: Str, max_chars: Int) -> Bool {
   not unicode.trim(text).is_empty() and text.char_count() <= max_chars
 }
 
-pub data Studio { name: Title }
+pub type Studio { pub readonly name: Title }
+pub Studio is store.Row
+
+pub fn Studio.new(name: Title, _: Approval) -> Studio { Studio { name } }
 
 pub data Piece { title: Title, lyrics: Lyrics }
 pub data Student { name: Text, repertoire: Repertoire = Repertoire {} }

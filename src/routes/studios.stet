@@ -1,10 +1,12 @@
 // Opening a studio, which makes a member a coach.
 import error
 import json { Json }
+import settings
 import server/http { Request, Response, SignedIn }
 import server/private_rows { Private }
 import server/verbs { Verbs }
 import /src/access
+import /src/approval
 import /src/state { database, State, Studio, Title }
 import ./paging { Page, Wanted }
 
@@ -13,17 +15,18 @@ pub fn add_routes(edit router: http.Router<Text>) {
   router.read("GET /studios", list)
 }
 
-data NewStudio is Json { name: Title }
+data NewStudio is Json { name: Title, code: Text? }
 data StudioView is Json { id: Text, name: Text }
 
 fn create(caller: SignedIn<Text>, request: Request, new: NewStudio) -> Response {
   database.write(request, caller, (state, tx) => {
+    approved = settings.Given<approval.Policy>.get().approve(new.code)
     id = tx.user_id
     if state.studios.has(id) {
       fail error.conflict("you already have a studio", code: "has_studio")
     }
 
-    state.studios.insert(id, Private(id, Studio { name: new.name }))
+    state.studios.insert(id, Private(id, Studio(new.name, approved)))
     http.json_of(201, StudioView { id, name: new.name })
   })
 }

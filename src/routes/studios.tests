@@ -1,4 +1,7 @@
-import server/scenarios { Reply, TestClient, start }
+import server/scenarios {
+  Reply, TestClient, checkpoint, count_writes_containing, run_command, start,
+}
+import /src/main
 import /src/scenes { open_studio, sign_up, with_server }
 
 with scenarios
@@ -36,6 +39,39 @@ test "once a server with no code has a name, its studios carry on and no more ar
     start(["HOSTS=diction.example"])
     studio.enroll("sam").learn(studio.add_piece("Lied", ["ich = ʔɪç"]))
     expect is_not_approved(ask_to_coach(sign_up("dan"), none))
+  })
+}
+
+test "the server doesn't start with a code of under 16 characters" {
+  code = each("short", "fifteen-letters", "fünfzehn-Zöpfe!")
+  scenarios.run(main.main, autostart: false, () => {
+    ended = run_command("COACH_CODE={code}")
+    expect ended.exit_code == 2 and ended.stderr.contains("COACH_CODE: must have at least 16")
+    expect not ended.stderr.contains(code) and not ended.stdout.contains(code)
+
+    start(["COACH_CODE=sixteen-letters!"])
+    expect ask_to_coach(sign_up("cora"), "sixteen-letters!").status() == 201
+  })
+}
+
+test "the code is never in a response, the log or the data" {
+  with_server(() => {
+    since = checkpoint()
+    start(["COACH_CODE={coach_code}"])
+    coach = sign_up("cora")
+    replies = [
+      ask_to_coach(coach, none),
+      ask_to_coach(coach, "{coach_code}?"),
+      coach.post("/studios", json.encode(Application { name: " ", code: coach_code })),
+      coach.post("/studios", json.object().put("code", coach_code).finish().trim_suffix("}")),
+      ask_to_coach(coach.with_header("idempotency-key", "opening"), coach_code),
+      ask_to_coach(coach, coach_code),
+      coach.get("/studios"),
+    ]
+
+    expect replies.map(reply => reply.status()) == [403, 403, 400, 400, 201, 409, 200]
+    expect not replies.any(reply => reply.contains(coach_code))
+    expect since.places_reached(coach_code).is_empty() and count_writes_containing(coach_code) == 0
   })
 }
 
