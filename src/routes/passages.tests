@@ -1,7 +1,7 @@
 import time
 import server/scenarios { Reply, day, wait }
 import /src/diction/lyrics { Spot }
-import /src/scenes { Student, open_studio, spot, with_server }
+import /src/scenes { Student, open_studio, piece_json, spot, with_server }
 
 with scenarios
 
@@ -205,6 +205,36 @@ test "however the order changes, pages add up to the whole list or say to start 
         }
       }
     }
+  })
+}
+
+test "a student is told to start again if a line is removed between two pages" {
+  with_server(() => {
+    studio = open_studio("cora")
+    sam = studio.enroll("sam")
+    source = studio.add_piece("A", ["ich = ʔɪç"])
+    note = studio.add_note("Not ʃ", [spot(source, 1, 3)]).text_at("id")
+    lines = ["ich = ʔɪç", "dich = dɪç", "mich = mɪç"]
+    song = studio.add_piece("B", lines)
+    sam.learn(song)
+    first = sam.client.get("{sam.path}/passages?limit=1")
+    expect outline(first) == ["B 1: ich"]
+    sams_next = "{sam.path}/passages?from={first.text_at("next")}"
+    coachs_cursor = studio.get("/notes/{note}/passages?limit=2").text_at("next")
+
+    path = "{studio.path}/pieces/{song}"
+    expect studio.coach.put(path, piece_json("C", lines)).status() == 200
+    expect outline(sam.client.get(sams_next)) == ["C 2: dich", "C 3: mich"]
+
+    expect studio.coach.put(path, piece_json("C", lines[1..])).status() == 200
+    for refused in [
+      sam.client.get(sams_next),
+      studio.get("/notes/{note}/passages?from={coachs_cursor}"),
+    ] {
+      expect refused.status() == 400 and refused.text_at("error") == "bad_cursor"
+    }
+
+    expect seen_by(sam) == ["C 1: dich", "C 2: mich"]
   })
 }
 
