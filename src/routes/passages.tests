@@ -238,6 +238,64 @@ test "a student is told to start again if a line is removed between two pages" {
   })
 }
 
+// Some of these differ only in their text or their IPA, and the last two have no note.
+const verse_lines = ["ich = ʔɪç", "Ich! = ʔɪç", "ich = dɪç", "dich = dɪç", "ich = ʔax", "ach = ʔax"]
+type VerseLine = Int where 0 <= it < 6
+type Verse = List<VerseLine> where 1 <= it.size <= 4
+
+fn verse_json(title: Str, verse: [VerseLine], language: Str = "de") -> Text {
+  piece_json(title, verse.map(line => verse_lines[line]), language)
+}
+
+fn untitled(reply: Reply) -> List<Passage> {
+  json.decode<Page<Passage>>(reply.body).items.map(found => Passage { ..found, title: "" })
+}
+
+test "however a song is revised, a cursor loses nothing or says to start again" (
+  verse: Verse,
+  other_verse: Verse,
+  is_coach: Bool,
+) {
+  with_server(() => {
+    studio = open_studio("cora")
+    sam = studio.enroll("sam")
+    songs = [
+      studio.add_piece("Before", ["ich = ʔɪç", "dich = dɪç"]),
+      studio.post("/pieces", verse_json("Lied", verse)).text_at("id"),
+      studio.add_piece("After", ["ich = ʔɪç", "dich = dɪç"]),
+    ]
+    for song in songs { sam.learn(song) }
+    note = studio.add_note("Not ʃ", [spot(songs[0], 1, 3)]).text_at("id")
+    (reader, list) = if is_coach {
+      (studio.coach, "{studio.path}/notes/{note}/passages")
+    } else {
+      (sam.client, "{sam.path}/passages")
+    }
+
+    whole = untitled(reader.get(list))
+    cursors = List.filled_by(whole.size - 1, index => {
+      reader.get("{list}?limit={index + 1}").text_at("next")
+    })
+
+    for (revised, language) in [(other_verse, "de"), (verse, "nl"), (verse, "de")] {
+      body = verse_json("Retitled", revised, language)
+      expect studio.coach.put("{studio.path}/pieces/{songs[1]}", body).status() == 200
+      has_changed = revised != verse or language != "de"
+      for index, cursor in cursors {
+        (seen, unseen) = (whole[..index + 1], whole[index + 1..])
+        rest = reader.get("{list}?from={cursor}")
+        if unseen[0].piece == songs[2] {
+          expect untitled(rest) == unseen
+        } else if unseen[0].piece == songs[1] and has_changed {
+          expect rest.status() == 400 and rest.text_at("error") == "bad_cursor"
+        } else {
+          expect seen + untitled(rest) == untitled(reader.get(list))
+        }
+      }
+    }
+  })
+}
+
 test "a page doesn't send long notes again for each of 50 lines" {
   with_server(() => {
     studio = open_studio("cora")
