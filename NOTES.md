@@ -25,6 +25,8 @@
 6. The passages for my next performance come first.
 7. Only my coach and I can see my replies.
 8. Where there's a coach code, nobody opens a studio without it.
+9. When a song is revised while I'm paging through it, I never skip or repeat a passage without
+   being told to start again.
 
 ## Other rules
 - A member can have one studio, and can study in any number of other people's.
@@ -52,8 +54,9 @@
   programs. Scheduling a performance adds its pieces to the repertoire.
 - A performance is upcoming until it starts. Its pieces go in program order, and of two at the same
   time, the one that was scheduled first goes first. Other pieces follow in the order of adding.
-- A cursor for passages is refused if the pieces up to its own have changed or moved. It keeps its
-  line number if the coach revises that piece, so adding or removing a line shifts the next page.
+- A cursor for passages is refused if the pieces up to its own have changed or moved, or if its
+  own piece's lines or language differ from when it was made. It points at the next line to be
+  read, so after a page that ends a piece, revising that piece leaves it good.
 - A page of passages ends once it has reached 1 MB, whatever its `limit`.
 - The coach can write in a student's replies, and either of the two can delete one. They're listed
   newest first. A student can still reply to a note that no longer reaches their pieces.

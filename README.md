@@ -112,7 +112,8 @@ path shows the repertoire, and `DELETE` ends the enrollment.
 
 A list takes `?limit=` and `?from=`, and returns `{items, next}`. Pass `next` as `from` until it's
 null: in a very large studio, a page of passages can be short or even empty. If a page of passages
-is refused with `bad_cursor`, the order of the pieces has changed, so start again.
+is refused with `bad_cursor`, the order of the pieces or the lyrics of the one that you're in have
+changed, so start again.
 
 An error is `{error, message}`. A clash is a 409 whose `error` is `clash`, and whose `detail` lists
 each `exception` that can't be kept out, with the `examples` that bring it in.
@@ -159,7 +160,8 @@ listed twice.
 - The routes, which src/model.tests compares with a plain model of rules 1 to 6. Other tests cover
   limits, simultaneous requests and crashes.
 - Reading `COACH_CODE`, `HOST` and `HOSTS`, and that the code stays out of responses and the log.
-- That a cursor is refused once the order has changed, and how large a page can be.
+- That a cursor is refused once the order or its piece's lyrics have changed (9), and how large a
+  page can be.
 - Updating a stored note after a change in how IPA is read. A whole start on an earlier release's
   data has only been tried by hand.
 - That no other request, including a student's own list and any write, lets an outsider tell that a

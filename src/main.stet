@@ -6,7 +6,7 @@
 // - Marks that clash are saved. A note holds a `Reach`, which can't be made from those.
 // - A matching place loses its note. The claims in diction/lyrics.stet, diction/travel.stet and
 //   routes/passages.stet follow each sound from its line to its page, and a cursor is refused once
-//   the pieces before it have moved.
+//   the pieces before it have moved, or its own piece's lyrics have changed.
 // - A piece on a program is left out of the practice order. `State.rules` refuses to save that.
 // - A third person reads a student's reply. The claims below, in access.stet and in privacy.stet
 //   rule that out.

@@ -104,19 +104,19 @@ fn find_page(
 ) -> Page<Passage> {
   // The next page starts just where this one ends.
   claim if succeeds and has_no_repeats(order) {
-    start = read_cursor(wanted.from, order)
+    start = read_cursor(state, viewer, order, wanted.from)
     walked = walk(state, viewer, order, notes, start, wanted.limit)
     result.items == walked.passages and match result.next {
-      some(cursor) => read_cursor(cursor, order) == walked.end
+      some(cursor) => read_cursor(state, viewer, order, cursor) == walked.end
       none => walked.end.index == order.size
     }
   }
 
-  start = read_cursor(wanted.from, order)
+  start = read_cursor(state, viewer, order, wanted.from)
   Stretch { passages, end } = take walk(state, viewer, order, notes, start, wanted.limit)
   Page {
     items: passages,
-    next: if end.index == order.size { none } else { write_cursor(end, order) },
+    next: if end.index == order.size { none } else { write_cursor(state, viewer, order, end) },
   }
 }
 
@@ -247,27 +247,33 @@ spec fn has_no_repeats(order: [Assignment]) -> Bool {
   }
 }
 
-// The order changes with the repertoire and with the time. Going on from a piece that has moved
-// would skip or repeat others, so a cursor also says which pieces came before its own.
-fn write_cursor(position: Position, order: [Assignment]) -> Text {
+fn write_cursor(state: State, viewer: Viewer, order: [Assignment], position: Position) -> Text {
   require position.index < order.size
-  claim if has_no_repeats(order) { read_cursor(result, order) == position }
+  claim if succeeds and has_no_repeats(order) {
+    read_cursor(state, viewer, order, result) == position
+  }
 
-  "{order[position.index].piece}.{fingerprint(order[..position.index])}.{position.line}"
+  basis = fingerprint(state, viewer, order, position.index)
+  "{order[position.index].piece}.{basis}.{position.line}"
 }
 
-fn fingerprint(order: [Assignment]) -> Text {
-  codec.hex(sha256.sha256(order.map(assignment => assignment.piece).join(" "))[..8])
+// Going on from a piece that has moved, or from a line's number in lyrics that were revised, would
+// skip or repeat passages. So a cursor also says which pieces came first, and what its lyrics were.
+fn fingerprint(state: State, viewer: Viewer, order: [Assignment], index: Size) -> Text {
+  passed = order[..index].map(assignment => assignment.piece)
+  sung = viewer.piece(state, order[index].piece).lyrics
+  lines = sung.lines.map(line => (line.text, line.ipa))
+  codec.hex(sha256.sha256(json.encode((passed, sung.language, lines)))[..8])
 }
 
-fn read_cursor(cursor: Str, order: [Assignment]) -> Position {
+fn read_cursor(state: State, viewer: Viewer, order: [Assignment], cursor: Str) -> Position {
   claim if cursor.is_empty() { succeeds and result == Position { index: 0, line: 1 } }
 
   if cursor.is_empty() { return Position { index: 0, line: 1 } }
   (head, digits) = cursor.cut_last('.')
-  (piece, passed) = head.cut_last('.')
+  (piece, basis) = head.cut_last('.')
   if order.find_where(assignment => assignment.piece == piece) is some(index)
-      and passed == fingerprint(order[..index])
+      and basis == fingerprint(state, viewer, order, index)
       and digits?.to_int() is some(line)
       and line >= 1 {
     return Position { index, line }

@@ -133,7 +133,7 @@ test "pages of any size have each passage once" {
       expect sam.client.get("{sam.path}/passages?from={cursor}").text_at("error") == "bad_cursor"
     }
 
-    // A piece may have been shortened since the cursor was made.
+    // A caller can send a line that's past the piece's end.
     expect outline(sam.client.get("{sam.path}/passages?from={in_first_song}.9"))
       == ["B 1: ich", "B 2: dich"]
   })
