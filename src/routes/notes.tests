@@ -1,6 +1,6 @@
 import tasks
 import server/scenarios
-import /src/scenes { open_studio, piece_json, spot, with_server }
+import /src/scenes { open_studio, piece_json, reply_json, spot, with_server }
 
 with scenarios
 
@@ -125,6 +125,71 @@ test "an example widens a note, and has to be unmarked to become an exception" {
     narrowed = studio.coach.patch(path, marking(["unmark", "add_exceptions"], lob))
     expect narrowed.text_at("description.sound.symbol") == "t"
     expect narrowed.text_at("text") == "Crisp" and narrowed.text_at("exceptions.0.word") == "Lob"
+  })
+}
+
+data Noted { spot: Spot }
+data Sighting is Json { places: List<Noted> }
+
+fn appearances(studio: scenes.Studio, note: Str) -> List<Spot> {
+  page = json.decode<Page<Sighting>>(studio.get("/notes/{note}/passages").body)
+  page.items.flat_map(found => found.places.map(place => place.spot))
+}
+
+fn moving(from: Spot, to: Spot) -> Text {
+  json.encode(Revision { text: none, unmark: [from], add_examples: [to] })
+}
+
+test "a note moves off its first spot with its replies, so that a line can go above it" {
+  with_server(() => {
+    studio = open_studio("cora")
+    sam = studio.enroll("sam")
+    first = studio.add_piece("A", ["ich = ʔɪç"])
+    second = studio.add_piece("B", ["dich ach = dɪç ʔax"])
+    (ich, dich, ach) = (spot(first, 1, 3), spot(second, 1, 3), spot(second, 2, 3))
+    note = studio.add_note("Not ʃ", [ich], [ach]).text_at("id")
+    reply = sam.client.post("{sam.path}/replies", reply_json(note, "It's hard")).text_at("id")
+
+    revised = studio.coach.patch("{studio.path}/notes/{note}", moving(ich, dich))
+    expect revised.status() == 200
+    moved = json.decode<NoteView>(revised.body)
+    expect moved.id == note and moved.examples.map(place => place.spot) == [dich]
+    expect moved.exceptions.map(place => place.spot) == [ach]
+
+    corrected = piece_json("A", ["ach = ʔax", "ich = ʔɪç"])
+    expect studio.coach.put("{studio.path}/pieces/{first}", corrected).status() == 200
+    expect appearances(studio, note) == [Spot { ..ich, line: 2 }, dich]
+    expect sam.client.get("{sam.path}/replies").text_at("items.0.id") == reply
+  })
+}
+
+test "a note keeps an example and its language" {
+  with_server(() => {
+    studio = open_studio("cora")
+    ich = spot(studio.add_piece("Lied", ["ich = ʔɪç"]), 1, 3)
+    io = spot(studio.add_piece("Aria", ["io = ˈi.o"], "it"), 1, 1)
+    posted = studio.add_note("Not ʃ", [ich])
+    path = "{studio.path}/notes/{posted.text_at("id")}"
+
+    emptied = studio.coach.patch(path, marking(["unmark"], ich))
+    expect emptied.status() == 409 and emptied.text_at("error") == "no_examples"
+    translated = studio.coach.patch(path, moving(ich, io))
+    expect translated.status() == 422 and translated.text_at("error") == "other_language"
+    expect translated.text_at("detail.word") == "io"
+    expect studio.coach.get(path).body == posted.body
+  })
+}
+
+test "a note narrows to the examples that remain after its first" {
+  with_server(() => {
+    studio = open_studio("cora")
+    song = studio.add_piece("Lied", ["ich nicht bricht = ʔɪç nɪçt brɪçt"])
+    (ich, nicht, bricht) = (spot(song, 1, 3), spot(song, 2, 3), spot(song, 3, 4))
+    note = studio.add_note("Not ʃ", [ich, nicht]).text_at("id")
+    expect appearances(studio, note) == [ich, nicht, bricht]
+    expect studio.coach.patch("{studio.path}/notes/{note}", marking(["unmark"], ich)).status()
+      == 200
+    expect appearances(studio, note) == [nicht, bricht]
   })
 }
 
