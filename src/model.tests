@@ -1,9 +1,9 @@
-// Runs generated requests against the server and against a plain model of rules 1 to 6 in NOTES.md.
-// The model shares no code with the server. Its notes are all on the last sound of a word.
+// Runs generated requests against the server and against a plain model of rules 1 to 6 and 10 in
+// NOTES.md. The model shares no code with the server. Its notes are all on a word's last sound.
 import json { Json }
 import server/scenarios { Reply, day, kill, start, wait }
 import ./diction/lyrics { Spot }
-import ./scenes { Student, Studio, open_studio, piece_json, with_server }
+import ./scenes { Student, Studio, open_studio, piece_json, reply_json, with_server }
 
 // A word, with what tells its last sound and the vowel before that from the other words'.
 table Word | ipa: Str | traits: Str {
@@ -36,6 +36,8 @@ type Action =
   | add_example(Mark)
   | add_exception(Mark)
   | unmark_examples
+  | move_examples(kept: List<Bool>, added: Marks)
+  | reply(Singer)
   | reword
   | delete_note
   | replace_word(Mark, Word)
@@ -48,7 +50,15 @@ type Action =
 
 type Actions = List<Action> where it.size <= 20
 
-data Note { id: Text, text: Text, examples: List<Mark>, exceptions: List<Mark> }
+data Note {
+  id: Text,
+  text: Text,
+  language: Text,
+  examples: List<Mark>,
+  exceptions: List<Mark>,
+  replies: List<Text> = [],
+}
+
 data Concert { id: Text, day: Int, program: List<Song> }
 data Pupil { student: Student, songs: List<Song> = [], concerts: List<Concert> = [] }
 
@@ -72,7 +82,7 @@ fn World.fits(self, examples: [Mark], mark: Mark) -> Bool {
 }
 
 fn World.appears(self, note: Note, mark: Mark) -> Bool {
-  mark.song.language == note.examples[0].song.language
+  mark.song.language == note.language
     and not note.exceptions.has(mark)
     and @fits(note.examples, mark)
 }
@@ -130,6 +140,14 @@ fn seen_by(student: Student) -> List<Sighting> {
   seen
 }
 
+data SeenReply { id: Text }
+data SeenReplies is Json { items: List<SeenReply> }
+
+fn World.expect_replies(self) {
+  listed = json.decode<SeenReplies>(@studio.get("/replies").body).items.map(reply => reply.id)
+  expect listed.sorted() == @notes.flat_map(note => note.replies).sorted()
+}
+
 fn World.spot(self, mark: Mark) -> Spot {
   (line, word) = (mark.position / 2 + 1, mark.position % 2 + 1)
   Spot { piece: @ids[Int(mark.song)], line, word, sound: 3 }
@@ -148,18 +166,25 @@ fn song_json(song: Song, words: [Word]) -> Text {
 data Named { spot: Spot }
 data SeenClash { exception: Named, examples: List<Named> }
 data Refusal is Json { detail: List<SeenClash> }
+data Accepted is Json { text: Text, language: Text, examples: List<Named> }
 
 // Expects the reply to refuse the note just if its marks disagree, and returns whether they agree.
 fn World.expect_verdict(self, note: Note, reply: Reply) -> Bool {
-  language = note.examples[0].song.language
-  if (note.examples + note.exceptions).any(mark => mark.song.language != language) {
+  if note.examples.is_empty() {
+    expect reply.text_at("error") == "no_examples"
+    return false
+  }
+
+  if (note.examples + note.exceptions).any(mark => mark.song.language != note.language) {
     expect reply.text_at("error") == "other_language"
     return false
   }
 
   clashing = Set.of(@spots(note.exceptions.filter(mark => @fits(note.examples, mark))))
   if clashing.is_empty() {
-    expect reply.text_at("text") == note.text
+    examples = Set.of(@spots(note.examples)).keys().map(spot => Named { spot })
+    expect json.decode<Accepted>(reply.body)
+      == Accepted { text: note.text, language: note.language, examples }
     return true
   }
 
@@ -175,9 +200,12 @@ fn World.expect_verdict(self, note: Note, reply: Reply) -> Bool {
 
 // Sends a revision of the latest note, and has `change` make the same one in the model.
 fn World.revise<T: Json>(edit self, field: Str, value: T, change: fn(edit Note)) {
+  @send_revision(json.object().put(field, value).finish(), change)
+}
+
+fn World.send_revision(edit self, body: Str, change: fn(edit Note)) {
   var note = @notes.last() else return
   change(edit note)
-  body = json.object().put(field, value).finish()
   if @expect_verdict(note, @studio.coach.patch("{@studio.path}/notes/{note.id}", body)) {
     @notes[@notes.size - 1] = note
   }
@@ -186,7 +214,8 @@ fn World.revise<T: Json>(edit self, field: Str, value: T, change: fn(edit Note))
 fn World.act(edit self, action: Action) {
   match action {
     :post(posted_on, more, exceptions) => {
-      note = Note { id: "", text: "Note {@notes.size}", examples: [posted_on] + more, exceptions }
+      (text, language) = ("Note {@notes.size}", posted_on.song.language)
+      note = Note { id: "", text, language, examples: [posted_on] + more, exceptions }
       reply = @studio.add_note(note.text, @spots(note.examples), @spots(exceptions))
       if @expect_verdict(note, reply) { @notes.push(Note { ..note, id: reply.text_at("id") }) }
     }
@@ -196,6 +225,22 @@ fn World.act(edit self, action: Action) {
     :unmark_examples => if @notes.last() is some(latest) {
       others = @spots(latest.examples.filter(mark => mark != latest.examples[0]))
       @revise("unmark", others, note => note.examples.truncate(1))
+    }
+    :move_examples(kept, added) => if @notes.last() is some(latest) {
+      var unmarked = List<Mark>()
+      for at, mark in latest.examples {
+        if kept.get(at) != true { unmarked.push(mark) }
+      }
+
+      body = json.object().put("unmark", @spots(unmarked)).put("add_examples", @spots(added))
+      @send_revision(body.finish(), note => {
+        note.examples = note.examples.filter(mark => not unmarked.has(mark)) + added
+      })
+    }
+    :reply(singer) => if edit @notes.last() is some(latest) {
+      student = @pupils[Int(singer)].student
+      posted = student.client.post("{student.path}/replies", reply_json(latest.id, "Hm"))
+      latest.replies.push(posted.text_at("id"))
     }
     :reword => @revise<Text>("text", "Reworded", note => note.text = "Reworded")
     :delete_note => if not @notes.is_empty() {
@@ -266,6 +311,7 @@ fn new_world() -> World {
   for song in Song.all { world.act(:learn(:sam, song)) }
   (tod, lied) = (Mark { song: :first, position: 0 }, Mark { song: :second, position: 3 })
   world.act(:post(tod, [lied], [Mark { song: :first, position: 1 }]))
+  world.act(:reply(:sam))
   world
 }
 
@@ -276,6 +322,7 @@ test "each student sees what the model says, whatever is done" (actions: Actions
     for action in actions {
       world.act(action)
       for pupil in world.pupils { expect seen_by(pupil.student) == world.expected(pupil) }
+      world.expect_replies()
     }
   })
 }
