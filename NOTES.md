@@ -13,8 +13,6 @@
 - **Should styles of transcription match each other?** Here nɪçt differs from ˈnɪçt, and aɪ, aɪ̯, a͡ɪ
   and a͡ɪ̯ all differ, so the coach has to keep to one style or mark an example of each. Treating
   them as equal would stop her from telling them apart on purpose.
-- **Should a note's first spot be movable?** It can't be unmarked. So to correct the IPA there, or
-  to add a forgotten line above it, she has to delete the note, which deletes its replies.
 
 ## Rules that must always hold
 1. A note never appears at a spot that I marked as an exception.
@@ -27,6 +25,8 @@
 8. Where there's a coach code, nobody opens a studio without it.
 9. When a song is revised while I'm paging through it, I never skip or repeat a passage without
    being told to start again.
+10. A note always has an example, and moving its examples never changes its language or loses a
+    reply.
 
 ## Other rules
 - A member can have one studio, and can study in any number of other people's.
@@ -46,8 +46,8 @@
 - A release that reads IPA differently updates the stored notes when it first starts. A note whose
   marks would then clash is left as it was, and may appear nowhere until the coach revises it.
 - A mark in another language than the note's is refused with 422, even if it's an exception.
-- The spot that a note was posted on is its first example, and can't be unmarked. Unmarking a spot
-  that isn't marked does nothing.
+- A note starts with the spot that it was posted on as its first example. Examples keep their order,
+  and added ones go last. Unmarking a spot that isn't marked does nothing.
 - A piece can't be deleted while a note marks it, or revised so that a marked spot's number, word,
   sound, surroundings or language would change.
 - Deleting a piece takes it out of every repertoire, and dropping one takes it off that student's

@@ -75,6 +75,11 @@ A *description* has all that the examples share, out of these:
 So one example reaches only the same three sounds in the same position, and more examples widen
 that. The ends of "Tod" and "Lob" give "a voiceless plosive that ends a word after oː".
 
+Any example can be unmarked, even the spot that the note was posted on, as long as the note has one
+at the end of the request. Otherwise the answer is 409 `no_examples`. The note keeps its id, its
+replies and its language. Lyrics can't change under a mark, so to correct them there, first move the
+mark to another spot.
+
 ## Routes
 
 `POST /join` and `POST /login` take `{name, password}`, and return the bearer token that the routes
@@ -126,7 +131,8 @@ The numbers are those of the rules in NOTES.md.
 - Each sound that was read from a line's IPA has one place, which is described with that sound, its
   neighbors, its syllable's stress, and whether it starts or ends its syllable and its word (3, 5).
 - A note is made from just the marks that it's given, at what the stored lyrics have there. Its
-  description fits every example, and no narrower one does (3).
+  description fits every example, and no narrower one does (3). It has an example, and
+  all of its marks are in the language that it's told to keep (10).
 - Marks in one language are said to clash just when no description fits them. Then every exception
   that can't be kept out is named, with examples that really do bring it in (4).
 - A note is never put at one of its exceptions, or in lyrics of another language than its examples.
@@ -148,8 +154,8 @@ or that a list of replies is complete.
 
 **Checked on every save,** and not proved: who may change each row, that a repertoire has only its
 studio's pieces, that it lists each of them once and has all of its programs' pieces, that lyrics
-don't change under a mark, and a studio's quotas. The proof about pages relies on no piece being
-listed twice.
+don't change under a mark, that a note keeps its language, and a studio's quotas. The proof about
+pages relies on no piece being listed twice.
 
 **Only tested:**
 - Reading IPA, pairing it with the written words, and telling onset, nucleus and coda apart.
@@ -157,8 +163,9 @@ listed twice.
   That list was written by hand, and no phonetician has checked it.
 - That a clash names no needless example, and the order within a program or between two
   performances at the same time.
-- The routes, which src/model.tests compares with a plain model of rules 1 to 6. Other tests cover
-  limits, simultaneous requests and crashes.
+- The routes, which src/model.tests compares with a plain model of rules 1 to 6 and 10. That
+  includes keeping a revised note's replies and the order of its examples. Other tests cover limits,
+  simultaneous requests and crashes.
 - Reading `COACH_CODE`, `HOST` and `HOSTS`, and that the code stays out of responses and the log.
 - That a cursor is refused once the order or its piece's lyrics have changed (9), and how large a
   page can be.

@@ -4,6 +4,8 @@
 // - A note appears at an exception or in another language. The claims in diction/reach.stet and
 //   diction/travel.stet rule that out, and `State.rules` keeps lyrics from changing under a mark.
 // - Marks that clash are saved. A note holds a `Reach`, which can't be made from those.
+// - A note is left with no example, or changes its language. `Marks` can't be empty, the claims in
+//   routes/notes.stet keep the language, and `State.rules` refuses to save another.
 // - A matching place loses its note. The claims in diction/lyrics.stet, diction/travel.stet and
 //   routes/passages.stet follow each sound from its line to its page, and a cursor is refused once
 //   the pieces before it have moved, or its own piece's lyrics have changed.

@@ -221,6 +221,14 @@ pub State is saved_state.Stored {
       message: "A note marks a spot that this would change. Unmark it, or delete the note, first.",
     )
 
+    same_language = notes.all_changes(before.notes, ((studio, _), old_row, new) => {
+      (some(was), some(now)) = (old_row, new) else return true
+      reader = private_rows.read_as(studio)
+      was.read(reader)?.reach.marks.language() == now.read(reader)?.reach.marks.language()
+    })
+
+    tx.guard_rule("a note keeps its language", same_language)
+
     own_thread = replies.all_changes(before.replies, ((studio, _), old_row, new) => {
       stored = new else old_row else return true
       stored.read(private_rows.read_as(studio)) is some(reply)

@@ -1,7 +1,7 @@
 // These tests break each rule in `State.rules` on purpose. The routes never do, so nothing else
 // would notice if a rule were weakened or removed.
 import tasks
-import ./diction/lyrics { Line }
+import ./diction/lyrics { Language, Line }
 import ./diction/reach { Marks }
 import ./diction/repertoire { Performance }
 
@@ -16,8 +16,9 @@ fn sample_state() -> State {
   state
 }
 
-fn put_note(edit state: State, id: Str, transcription: Str = "ʔɪç") {
-  marks = Marks { examples: sample_lyrics(transcription).places("song", 1)[2..], exceptions: [] }
+fn put_note(edit state: State, id: Str, transcription: Str = "ʔɪç", language: Language = "de") {
+  sung = Lyrics { ..sample_lyrics(transcription), language }
+  marks = Marks { examples: sung.places("song", 1)[2..], exceptions: [] }
   :found(found) = reach.find(marks) else panic("one mark can't clash")
   state.notes.put(("cora", id), Private("cora", Note { text: "Not ʃ", reach: Frozen.of(found) }))
 }
@@ -95,6 +96,11 @@ test "a repertoire lists each piece once, including its programs'" {
 test "the lyrics don't change under a mark" {
   expect is_allowed("cora", state => put_piece(edit state, "song", "dɪç"))
   expect not is_allowed("cora", state => put_piece(edit state, "song", "ʔɪʃ"))
+}
+
+test "a note keeps its language" {
+  expect is_allowed("cora", state => put_note(edit state, "note", "dɪç"))
+  expect not is_allowed("cora", state => put_note(edit state, "note", language: "nl"))
 }
 
 fn add_reply(edit state: State, id: Str, author: Str) {

@@ -3,7 +3,6 @@ import bytes { Bytes }
 import ./descriptions { Description, fits_all, is_narrowest, narrowest }
 import ./lyrics { Place }
 
-// The first example is the place that the note was posted on.
 pub data Marks { examples: List<Place>, exceptions: List<Place> } where not examples.is_empty()
 
 pub fn Marks.language(self) -> Str { @examples[0].language }
@@ -22,8 +21,10 @@ pub data Clash { exception: Place, examples: List<Place> }
 
 pub type Outcome = found(Reach) | other_language(Place) | clashes(List<Clash>)
 
-pub fn find(marks: Marks) -> Outcome {
-  claim (result is :other_language(_)) == mixes_languages(marks)
+// A new note is in its first example's language, and a revised one stays in its own.
+pub fn find(marks: Marks, kept_language: Str? = none) -> Outcome {
+  claim (result is :other_language(_))
+    == has_other_language(marks, kept_language else marks.examples[0].language)
   claim if result is :found(reach) {
     reach.marks == marks and is_narrowest(reach.description, described(marks.examples))
   }
@@ -41,8 +42,9 @@ pub fn find(marks: Marks) -> Outcome {
     }
   }
 
+  language = kept_language else marks.language()
   for place in marks.places() {
-    if place.language != marks.language() { return :other_language(place) }
+    if place.language != language { return :other_language(place) }
   }
 
   // If the narrowest description fits an exception then they all do, so no other is worth trying.
@@ -74,8 +76,8 @@ fn culprits(exception: Place, examples: [Place]) -> List<Place> {
 
 fn described(places: [Place]) -> List<Description> { places.map(place => place.description) }
 
-spec fn mixes_languages(marks: Marks) -> Bool {
-  any place in marks.examples + marks.exceptions { place.language != marks.examples[0].language }
+spec fn has_other_language(marks: Marks, language: Str) -> Bool {
+  any place in marks.examples + marks.exceptions { place.language != language }
 }
 
 spec fn is_unavoidable(exception: Place, examples: [Place]) -> Bool {

@@ -51,7 +51,17 @@ fn note_view(id: Str, note: Note) -> NoteView {
 }
 
 // Looks the spots up in the studio's lyrics, and fails unless a description fits them.
-fn reach_of(state: State, coach: Viewer, examples: [Spot], exceptions: [Spot]) -> Reach {
+fn reach_of(
+  state: State,
+  coach: Viewer,
+  examples: [Spot],
+  exceptions: [Spot],
+  kept_language: Str? = none,
+) -> Reach {
+  // A note has an example, and one that already has a language keeps it.
+  claim if examples.is_empty() { fails }
+  claim if succeeds and kept_language is some(kept) { result.marks.language() == kept }
+
   // The note has just the marks that were sent, each with what the stored lyrics have there.
   claim if succeeds {
     has_spots(result.marks.examples, examples) and has_spots(result.marks.exceptions, exceptions)
@@ -68,6 +78,10 @@ fn reach_of(state: State, coach: Viewer, examples: [Spot], exceptions: [Spot]) -
   }
 
   (wanted, unwanted) = (Set.of(examples).keys(), Set.of(exceptions).keys())
+  if wanted.is_empty() {
+    fail error.conflict("a note needs an example", code: "no_examples")
+  }
+
   if wanted.size + unwanted.size > max_marks {
     fail error.conflict("a note can have {max_marks} marked spots", code: "too_many")
   }
@@ -83,7 +97,7 @@ fn reach_of(state: State, coach: Viewer, examples: [Spot], exceptions: [Spot]) -
   prove has_spots(marks.examples, examples)
   prove has_spots(marks.exceptions, exceptions)
 
-  match reach.find(marks) {
+  match reach.find(marks, kept_language) {
     :found(found) => found
     :other_language(place) => fail refusals.with_detail(
       error.new(422, "a spot is in another language than the note", code: "other_language"),
@@ -181,15 +195,11 @@ fn revise(
     coach = access.coach_for(state, caller, studio)
     current = coach.note(state, note)
     marks = current.reach.marks
-    if revision.unmark.has(marks.examples[0].spot) {
-      fail error.conflict("a note keeps the spot that it was posted on", code: "first_spot")
-    }
-
     examples = revision.kept(marks.examples) + revision.add_examples
     exceptions = revision.kept(marks.exceptions) + revision.add_exceptions
     revised = Note {
       text: revision.text else current.text,
-      reach: Frozen.of(reach_of(state, coach, examples, exceptions)),
+      reach: Frozen.of(reach_of(state, coach, examples, exceptions, marks.language())),
     }
 
     state.notes.put(coach.key(note), Private(studio, revised))

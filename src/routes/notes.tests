@@ -118,7 +118,6 @@ test "an example widens a note, and has to be unmarked to become an exception" {
     expect not widened.json_at("description.sound").contains("symbol")
 
     expect studio.coach.patch(path, marking(["add_exceptions"], lob)).text_at("error") == "clash"
-    expect studio.coach.patch(path, marking(["unmark"], tod)).text_at("error") == "first_spot"
     expect studio.coach.patch(path, marking(["add_examples"], lob)).body == widened.body
 
     expect studio.coach.patch(path, `{"text":"Crisp"}`).int_at("examples.size") == 2
@@ -187,8 +186,8 @@ test "a note narrows to the examples that remain after its first" {
     (ich, nicht, bricht) = (spot(song, 1, 3), spot(song, 2, 3), spot(song, 3, 4))
     note = studio.add_note("Not ʃ", [ich, nicht]).text_at("id")
     expect appearances(studio, note) == [ich, nicht, bricht]
-    expect studio.coach.patch("{studio.path}/notes/{note}", marking(["unmark"], ich)).status()
-      == 200
+    path = "{studio.path}/notes/{note}"
+    expect studio.coach.patch(path, marking(["unmark"], ich)).status() == 200
     expect appearances(studio, note) == [nicht, bricht]
   })
 }
