@@ -145,6 +145,7 @@ The numbers are those of the rules in NOTES.md.
   its id, or asks for a list that isn't their own, gets the same refusal whether or not it exists
   (7).
 - Where there's a coach code, a request to open a studio is approved just when it has that code (8).
+- The server doesn't listen until the step that updates an earlier release's notes has returned.
 
 **Where the proofs stop.** They trust the server library's sign-in and store, and say nothing of
 panics or timing. They start after the IPA has been read, and take each sound's classes as given.
@@ -169,8 +170,8 @@ pages relies on no piece being listed twice.
 - Reading `COACH_CODE`, `HOST` and `HOSTS`, and that the code stays out of responses and the log.
 - That a cursor is refused once the order or its piece's lyrics have changed (9), and how large a
   page can be.
-- Updating a stored note after a change in how IPA is read. A whole start on an earlier release's
-  data has only been tried by hand.
+- What that update does to a stored note. src/upgrade.tests starts the whole server on rows that are
+  written as an earlier release had them.
 - That no other request, including a student's own list and any write, lets an outsider tell that a
   student has replied.
 

@@ -9,6 +9,7 @@
 // - A matching place loses its note. The claims in diction/lyrics.stet, diction/travel.stet and
 //   routes/passages.stet follow each sound from its line to its page, and a cursor is refused once
 //   the pieces before it have moved, or its own piece's lyrics have changed.
+// - A note from an earlier release is served before it's read again. `main`'s claim rules that out.
 // - A piece on a program is left out of the practice order. `State.rules` refuses to save that.
 // - A third person reads a student's reply. The claims below, in access.stet and in privacy.stet
 //   rule that out.
@@ -86,6 +87,9 @@ fn sign_in(request: http.SignInRequest) -> auth.SignIn<Text> {
 // HOSTS lists the names that the server answers to, DATA is the folder for its data, and COACH_CODE
 // is what a member needs to open a studio.
 pub fn main() {
+  // No request is answered from notes that an earlier release read differently.
+  claim before http.serve { state.reread_notes returned _ }
+
   system.private_file_modes()  // so that this machine's other users can't read what it saves
   host = settings.host("HOST") else "127.0.0.1"
   port = settings.port("PORT") else 8080

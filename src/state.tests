@@ -198,3 +198,6 @@ test "the server can only change notes until it has read them again" {
   saved_state.run_rules(before, after, edit tx)
   expect (tx.broken_rule is none) == (before.phonetics_version == 1)
 }
+
+// For upgrade.tests, which can't reach this field.
+pub fn set_phonetics_version(edit state: State, version: Int) { state.phonetics_version = version }

@@ -1,0 +1,72 @@
+// Starts the whole server on data as an earlier release left it.
+import json
+import server/private_rows { Private }
+import server/rules
+import server/saved_state
+import server/scenarios { run_command, send_sigterm, start }
+import ./diction/lyrics { Line, Lyrics, Place }
+import ./diction/reach { Marks }
+import ./main
+import ./scenes { Student, open_studio, spot }
+import ./state { InStudio, Note, State, database, set_phonetics_version }
+
+with scenarios
+
+// Stands for an earlier release, which makes a change as the coach, given her first piece's key.
+fn earlier_release(change: pure fn(edit State, InStudio)) -> u8 {
+  opened = database.open() catch e { panic("{e}") }
+  operator = opened.operator()
+  with saved_state.Store = take opened {
+    database.change(rules.no_caller(), (state, tx) => {
+      key = state.pieces.all().keys()[0]
+      tx.act_for(operator, key.0)
+      change(edit state, key)
+    }) catch e {
+      panic("{e}")
+    }
+  }
+
+  0
+}
+
+fn restart_on_old_data() {
+  send_sigterm()
+  expect run_command("", program: "earlier").exit_code == 0
+  start([])
+}
+
+fn put_old_note(edit state: State, studio: Str, example: Place) {
+  :found(found) =
+    reach.find(Marks { examples: [example], exceptions: [] }) else panic("one mark can't clash")
+  state.notes.put((studio, "old"), Private(studio, Note { text: "Hm", reach: Frozen.of(found) }))
+}
+
+data Noted { spot: lyrics.Spot, notes: List<Text> }
+data Passage { places: List<Noted> }
+data Passages is json.Json { items: List<Passage> }
+
+fn noted_for(student: Student) -> List<Noted> {
+  page = json.decode<Passages>(student.client.get("{student.path}/passages").body)
+  page.items.flat_map(passage => passage.places)
+}
+
+// Version 1 kept the mark above the y as a symbol of its own.
+fn add_note_from_version_1(edit state: State, key: InStudio) {
+  line = Line("eu", "ɔy\u{311}") catch _ { panic("that's IPA") }
+  var glide = copy Lyrics { language: "de", lines: [line] }.places(key.1, 1)[1]
+  glide.description.sound.symbol = "y\u{311}"
+  put_old_note(edit state, key.0, glide)
+  set_phonetics_version(edit state, 1)
+}
+
+test "a note from before two spellings were read as one reaches both once the server starts" {
+  scenarios.run(main.main, other_programs: _ => earlier_release(add_note_from_version_1), () => {
+    studio = open_studio("cora")
+    sam = studio.enroll("sam")
+    songs = ["eu = ɔy\u{311}", "äu = ɔy\u{32f}"].map(line => studio.add_piece("Lied", [line]))
+    for song in songs { sam.learn(song) }
+
+    restart_on_old_data()
+    expect noted_for(sam) == songs.map(song => Noted { spot: spot(song, 1, 2), notes: ["old"] })
+  })
+}
