@@ -49,6 +49,27 @@ test "the coach is told which line can't be read, and why" {
   })
 }
 
+test "a line with a forgotten dot is refused, whether its piece is posted or revised" {
+  with_server(() => {
+    studio = open_studio("cora")
+    path = "{studio.path}/pieces/{studio.add_piece("Lied", ["ich = ʔɪç"])}"
+    for word in "ˈfraʊ̯ən ˈfra͡ʊən ˈzeːn̩ faɪ̯ə".words() {
+      body = piece_json("Lied", ["ich = ʔɪç", "Wort = {word}"])
+      for reply in [studio.post("/pieces", body), studio.coach.put(path, body)] {
+        expect reply.status() == 400 and reply.text_at("error") == "bad_lyrics"
+        expect reply.text_at("message")
+          == "line 2: two syllables need a dot or a stress mark between them"
+      }
+    }
+
+    for word in "ˈfraʊ̯.ən ˈzeː.n̩ maɪn maːi deːɐ̯ ˈmi̯ɛi̯ faɪə faɪ̯ə̯ ˈɡeːən".words() {
+      body = piece_json("Lied", ["Wort = {word}"])
+      expect studio.post("/pieces", body).status() == 201
+      expect studio.coach.put(path, body).status() == 200
+    }
+  })
+}
+
 test "a piece can have 5,000 sounds" {
   with_server(() => {
     studio = open_studio("cora")
