@@ -29,6 +29,41 @@ test "a line needs a transcription for each word" {
   expect Line("…", "ʔɪç") fails WordCountsDiffer { written: 0, transcribed: 1 }
 }
 
+// Every kind of sound, with its part in a syllable. V is an untied vowel, P is any other peak, and
+// a dash isn't a peak.
+const sound_kinds: List<(Text, Text)> = [
+  ("a", "V"),
+  ("ɔ̃ː", "V"),
+  ("a͡ɪ", "P"),
+  ("a͡ɪ̯", "P"),
+  ("n̩", "P"),
+  ("ŋ̍", "P"),
+  ("ʊ̯", "-"),
+  ("y̑", "-"),
+  ("t", "-"),
+  ("t͡s", "-"),
+]
+
+test "a new syllable has one peak at most, or else just untied vowels side by side" {
+  (before, after) = each(("", ""), ("ta.", "ˈta"), ("ta‿", " ta"))
+  text = if after.contains(" ") { "one two three" } else { "one" }
+  for size in 1..=4 {
+    for number in 0..sound_kinds.size.pow(size) {
+      sounds = List.filled_by(size, at => {
+        sound_kinds[number / sound_kinds.size.pow(at) % sound_kinds.size]
+      })
+
+      typed = before + sounds.map(sound => sound.0).join("") + after
+      shape = sounds.map(sound => sound.1).join("")
+      if shape.trim_chars("-") == "P" or shape.trim_chars("-").trim_chars("V").is_empty() {
+        expect Line(text, typed).ipa == typed
+      } else {
+        expect Line(text, typed) fails ipa.Invalid(:undivided_syllables)
+      }
+    }
+  }
+}
+
 test "a language is a lower-case tag" {
   expect is_language_tag(each("de", "nap", "la-va", "es-419"))
   expect not is_language_tag(each("", "DE", "german", "de-", "de--at", "de-AT", "de ", "12"))
