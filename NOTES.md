@@ -7,9 +7,6 @@
 - **How far do a sound's surroundings go?** Here a spot is one sound, and its surroundings are the
   sound on each side, its syllable's stress, and its position in the syllable and the word. They
   stop at the word's edge, unless the coach links two words with ‿.
-- **Should more forgotten dots be refused?** ˈfraʊ̯ən, ˈzeːn̩, ˈmiːo and atɪ̯ are each taken as one
-  syllable, so a note on the ə of ˈfraʊ̯.ən misses the first. Refusing a vowel after a glide would
-  catch that, but would also refuse the English faɪ̯ə as one syllable.
 - **Should styles of transcription match each other?** Here nɪçt differs from ˈnɪçt, and aɪ, aɪ̯, a͡ɪ
   and a͡ɪ̯ all differ, so the coach has to keep to one style or mark an example of each. Treating
   them as equal would stop her from telling them apart on purpose.
@@ -37,8 +34,9 @@
 - Languages match only if their tags are equal, so `la`, `la-va` and `lat` are three languages.
   Tags have to be in lower case.
 - A syllable with no stress mark is unstressed, even in a word of one syllable.
-- A consonant between two vowels in one syllable is refused, as a forgotten dot. A glide such as ɪ̯
-  doesn't count as either.
+- A tied vowel is a peak even if it has a glide's mark, as a͡ɪ̯ does.
+- A line that was stored with a forgotten dot stays readable and keeps its notes. Its piece can't be
+  revised, even in its title, until that line is corrected.
 - A tied sound takes its qualities from its first letter, except that a plosive tied to a fricative
   is an affricate. A mark on either letter applies to the whole sound.
 - IPA's two ways to write one sound are equal, and are shown as the first of each pair: y̯ and y̑, ŋ̩

@@ -64,6 +64,12 @@ A line has its `text` and its `ipa`, with the same number of words, separated by
 | `aː` (or `a:`), `ɔ̃`, `tʲ`, `ɪ̯`, `n̩` | Marks, which belong to the sound before them |
 | `lez‿a.mi` | Two words that are linked, so that their sounds are neighbors |
 
+A syllable's *peaks* are its syllabic consonants, and its vowels that aren't glides. If it has more
+than one, they must all be untied vowels that stand side by side. Otherwise the line gets 400 for a
+forgotten dot, as ˈfraʊ̯ən and ˈzeːn̩ do. That rule has a limit: adjacent vowels, as in ˈɡeːən, are
+taken as one syllable, so write ˈɡeː.ən if you mean two. A one-syllable English "fire" is written
+faɪə or faɪ̯ə̯.
+
 A *spot* is one sound: `{piece, line, word, sound}`, counted from 1. Reading a piece shows every
 sound's numbers.
 
@@ -159,7 +165,8 @@ don't change under a mark, that a note keeps its language, and a studio's quotas
 pages relies on no piece being listed twice.
 
 **Only tested:**
-- Reading IPA, pairing it with the written words, and telling onset, nucleus and coda apart.
+- Reading IPA, pairing it with the written words, finding forgotten dots, and telling onset, nucleus
+  and coda apart.
 - Each sound's classes. Every letter is compared with its phonetic name in src/diction/chart.tests.
   That list was written by hand, and no phonetician has checked it.
 - That a clash names no needless example, and the order within a program or between two

@@ -4,11 +4,11 @@ import server/private_rows { Private }
 import server/rules
 import server/saved_state
 import server/scenarios { run_command, send_sigterm, start }
-import ./diction/lyrics { Line, Lyrics, Place }
+import ./diction/lyrics { Lyrics, Place, stored_line }
 import ./diction/reach { Marks }
 import ./main
-import ./scenes { Student, open_studio, spot }
-import ./state { InStudio, Note, State, database, set_phonetics_version }
+import ./scenes { Student, open_studio, piece_json, spot }
+import ./state { InStudio, Note, Piece, State, database, set_phonetics_version }
 
 with scenarios
 
@@ -52,7 +52,7 @@ fn noted_for(student: Student) -> List<Noted> {
 
 // Version 1 kept the mark above the y as a symbol of its own.
 fn add_note_from_version_1(edit state: State, key: InStudio) {
-  line = Line("eu", "ɔy\u{311}") catch _ { panic("that's IPA") }
+  line = stored_line("eu", "ɔy\u{311}")
   var glide = copy Lyrics { language: "de", lines: [line] }.places(key.1, 1)[1]
   glide.description.sound.symbol = "y\u{311}"
   put_old_note(edit state, key.0, glide)
@@ -68,5 +68,28 @@ test "a note from before two spellings were read as one reaches both once the se
 
     restart_on_old_data()
     expect noted_for(sam) == songs.map(song => Noted { spot: spot(song, 1, 2), notes: ["old"] })
+  })
+}
+
+fn add_note_on_forgotten_dot(edit state: State, key: InStudio) {
+  sung = Lyrics { language: "de", lines: [stored_line("Frauen", "ˈfraʊ̯ən")] }
+  state.pieces.put(key, Private(key.0, Piece { title: "Lied", lyrics: sung }))
+  put_old_note(edit state, key.0, sung.places(key.1, 1)[4])
+}
+
+test "a line that was stored with a forgotten dot can be read, and keeps its note" {
+  scenarios.run(main.main, other_programs: _ => earlier_release(add_note_on_forgotten_dot), () => {
+    studio = open_studio("cora")
+    sam = studio.enroll("sam")
+    song = studio.add_piece("Lied", ["O = oː"])
+    sam.learn(song)
+
+    restart_on_old_data()
+    path = "{studio.path}/pieces/{song}"
+    expect studio.coach.put(path, piece_json("New", ["Frauen = ˈfraʊ̯ən"])).status() == 400
+    expect sam.client.get(path).text_at("lines.0.ipa") == "ˈfraʊ̯ən"
+    expect studio.coach.patch("{studio.path}/notes/old", `{"text":"Light"}`).status() == 200
+    expect studio.get("/notes/old").text_at("examples.0.symbol") == "ə"
+    expect noted_for(sam) == [Noted { spot: spot(song, 1, 5), notes: ["old"] }]
   })
 }

@@ -111,7 +111,6 @@ fn parse_sounds(syllable: Str) -> List<Sound> {
 
   if is_tying { fail Invalid.stray_mark }
   if sounds.is_empty() { fail Invalid.empty_syllable }
-  if has_two_peaks(sounds) { fail Invalid.undivided_syllables }
   sounds
 }
 
@@ -128,11 +127,21 @@ fn is_mark(char: Char) -> Bool {
   char is '\u{2b0}'..='\u{36f}' | '\u{1d2c}'..='\u{1d61}' | '\u{1d9b}'..='\u{1dff}' | 'ⁿ'
 }
 
-// A consonant between two vowels means that a dot was forgotten, which would misplace notes.
-fn has_two_peaks(sounds: [Sound]) -> Bool {
+// A forgotten dot would misplace notes. This isn't part of `parse`, which also has to read the
+// lines that earlier releases accepted.
+pub fn check_syllables(words: [Word]) {
+  if words.any(word => word.syllables.any(syllable => lacks_dot(syllable.sounds))) {
+    fail Invalid.undivided_syllables
+  }
+}
+
+// A syllable can only have several peaks if they're untied vowels that stand side by side.
+fn lacks_dot(sounds: [Sound]) -> Bool {
   first = sounds.find_where(sound => sound.is_syllabic()) else return false
   last = sounds.find_last_where(sound => sound.is_syllabic()) else return false
-  sounds[first..last].any(sound => not sound.is_vowel())
+  first < last and not sounds[first..last + 1].all(sound => {
+    sound.is_vowel() and sound.is_syllabic() and sound.tied_to is none
+  })
 }
 
 pub fn Sound.is_vowel(self) -> Bool { chart.letter(@letter) is some(:vowel(_, _)) }

@@ -44,7 +44,7 @@ test "a transcription that can't be read is refused" {
   expect parse("lAb") fails :unknown_symbol('A')
   expect parse(each("ːa", "a.ʰa", "at͡", "t͡s͡ʃa")) fails :stray_mark
   expect parse(each("", " ", "a..a", "a.", "aˈ", "ˈˌa", "a‿", "‿a")) fails :empty_syllable
-  expect parse(each("ˈliːbə", "leːbn̩")) fails :undivided_syllables
+  expect check_syllables(parse(each("ˈliːbə", "leːbn̩"))) fails :undivided_syllables
 }
 
 test "whatever is read has a sound in every syllable" (picks: List<u8>) {
@@ -94,9 +94,13 @@ fn DrawnWord.write(self, edit typed: Text) -> Word {
   Word { syllables }
 }
 
+fn is_vowel(sound: Sound) -> Bool { "aɪøɔ".char_list().has(sound.letter) }
+
 fn lacks_a_dot(syllable: Syllable) -> Bool {
-  shape = syllable.sounds.map(sound => if "aɪøɔ".char_list().has(sound.letter) { "V" } else { "C" })
-  shape.join("").trim_chars("C").contains("C")
+  shape = syllable.sounds.map(sound => if is_vowel(sound) { "V" } else { "C" })
+  has_diphthong = syllable.sounds.any(sound => sound.tied_to is not none and is_vowel(sound))
+  middle = copy shape.join("").trim_chars("C")
+  middle.contains("C") or (middle.size > 1 and has_diphthong)
 }
 
 test "a line is read back as it was written" (first: DrawnWord, others: List<DrawnWord>) {
@@ -108,10 +112,11 @@ test "a line is read back as it was written" (first: DrawnWord, others: List<Dra
     words.push(word.write(edit typed))
   }
 
+  expect parse(typed) == words
   if words.any(word => word.syllables.any(lacks_a_dot)) {
-    expect parse(typed) fails :undivided_syllables
+    expect check_syllables(words) fails :undivided_syllables
   } else {
-    expect parse(typed) == words
+    check_syllables(words)
   }
 }
 

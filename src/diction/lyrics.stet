@@ -33,7 +33,9 @@ pub Line is Bytes
 pub data WordCountsDiffer { written: Int, transcribed: Int }
 
 pub fn Line.new(text: Str, transcription: Str) -> Line {
-  (written, transcribed) = (written_words(text).size, ipa.parse(transcription).size)
+  words = ipa.parse(transcription)
+  ipa.check_syllables(words)
+  (written, transcribed) = (written_words(text).size, words.size)
   if written != transcribed { fail WordCountsDiffer { written, transcribed } }
   Line { text, ipa: transcription }
 }

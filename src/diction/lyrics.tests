@@ -75,3 +75,6 @@ test "a stored line can be read, even if its syllables are doubtful" {
   stored = Line { text: "word", ipa: each("ˈfraʊ̯ən", "ˈzeːn̩", "atɪ̯", "ˈmiːo", "l'a.mur") }
   expect stored.sound_count() >= 3
 }
+
+// A line as an earlier release may have stored it, without today's checks.
+pub fn stored_line(text: Str, transcription: Str) -> Line { Line { text, ipa: transcription } }
