@@ -1,15 +1,7 @@
 # Notes
 
 ## Open questions
-- **Should a mark that clashes be kept?** The spec says only that the coach is told. Here the whole
-  request is refused, and the note stays as it was. The description is already the narrowest, so an
-  exception at a place where the note now appears always clashes, until she unmarks an example.
-- **How far do a sound's surroundings go?** Here a spot is one sound, and its surroundings are the
-  sound on each side, its syllable's stress, and its position in the syllable and the word. They
-  stop at the word's edge, unless the coach links two words with ‿.
-- **Should styles of transcription match each other?** Here nɪçt differs from ˈnɪçt, and aɪ, aɪ̯, a͡ɪ
-  and a͡ɪ̯ all differ, so the coach has to keep to one style or mark an example of each. Treating
-  them as equal would stop her from telling them apart on purpose.
+None.
 
 ## Rules that must always hold
 1. A note never appears at a spot that I marked as an exception.
@@ -33,6 +25,9 @@
 - An invitation works once, for seven days. Deleting invitations withdraws all that are open.
 - Languages match only if their tags are equal, so `la`, `la-va` and `lat` are three languages.
   Tags have to be in lower case.
+- A spot is one sound. Its surroundings stop at its word's edge, unless the coach links two words
+  with ‿.
+- Styles of transcription stay different, so nɪçt isn't ˈnɪçt, and aɪ, aɪ̯, a͡ɪ and a͡ɪ̯ all differ.
 - A syllable with no stress mark is unstressed, even in a word of one syllable.
 - A tied vowel is a peak even if it has a glide's mark, as a͡ɪ̯ does.
 - A line that was stored with a forgotten dot stays readable and keeps its notes. Its piece can't be
@@ -43,6 +38,8 @@
   and ŋ̍, ɡ̥ and ɡ̊, ɚ and ə˞, ɝ and ɜ˞, ɫ and l̴, t͡sʲ and tʲ͡sʲ.
 - A release that reads IPA differently updates the stored notes when it first starts. A note whose
   marks would then clash is left as it was, and may appear nowhere until the coach revises it.
+- A mark that clashes is refused and not kept. The whole request is refused, and the note stays as
+  it was. So an exception where the note now appears always clashes, until an example is unmarked.
 - A mark in another language than the note's is refused with 422, even if it's an exception.
 - A note starts with the spot that it was posted on as its first example. Examples keep their order,
   and added ones go last. Unmarking a spot that isn't marked does nothing.

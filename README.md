@@ -70,6 +70,9 @@ forgotten dot, as ˈfraʊ̯ən and ˈzeːn̩ do. That rule has a limit: adjacent
 taken as one syllable, so write ˈɡeː.ən if you mean two. A one-syllable English "fire" is written
 faɪə or faɪ̯ə̯.
 
+Keep to one style of transcription in all of your pieces. nɪçt and ˈnɪçt are different to the
+service, and so are aɪ̯ and a͡ɪ, so a note on one misses the other.
+
 A *spot* is one sound: `{piece, line, word, sound}`, counted from 1. Reading a piece shows every
 sound's numbers.
 
