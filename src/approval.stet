@@ -1,8 +1,8 @@
 // The operator decides who may open a studio, since a few studios can fill a server.
-import constant_time
 import error
 import net
 import settings
+import sha256
 
 const min_code_chars = 16
 
@@ -29,7 +29,7 @@ pub fn Policy.approve(self, sent: Str?) -> Approval {
   claim if @coach_code is none { succeeds == @is_local }
 
   is_approved = match @coach_code {
-    some(code) => sent is some(text) and constant_time.secrets_are_equal(text, code.expose())
+    some(code) => sent is some(text) and sha256.constant_time_eq(text, code.expose())
     none => @is_local
   }
 
