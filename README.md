@@ -92,9 +92,9 @@ mark to another spot.
 ## Routes
 
 `POST /join` and `POST /login` take `{name, password}`, and return the bearer token that the routes
-below need. `POST /logout` ends a session, and `DELETE /me` closes the account. `POST /studios` opens
-your studio with `{name, code?}`, or answers 403 `not_approved` if the operator doesn't allow it.
-`GET /studios` lists those that you coach or study in.
+below need. `POST /logout` ends a session, and `DELETE /me` closes the account. `POST /studios`
+opens your studio with `{name, code?}`, or answers 403 `not_approved` if the operator doesn't allow
+it. `GET /studios` lists those that you coach or study in.
 
 These are under `/studios/:studio`:
 
@@ -140,8 +140,8 @@ The numbers are those of the rules in NOTES.md.
 - Each sound that was read from a line's IPA has one place, which is described with that sound, its
   neighbors, its syllable's stress, and whether it starts or ends its syllable and its word (3, 5).
 - A note is made from just the marks that it's given, at what the stored lyrics have there. Its
-  description fits every example, and no narrower one does (3). It has an example, and
-  all of its marks are in the language that it's told to keep (10).
+  description fits every example, and no narrower one does (3). It always has an example, and its
+  marks are only accepted in the language that the route says to keep (10).
 - Marks in one language are said to clash just when no description fits them. Then every exception
   that can't be kept out is named, with examples that really do bring it in (4).
 - A note is never put at one of its exceptions, or in lyrics of another language than its examples.
@@ -153,8 +153,8 @@ The numbers are those of the rules in NOTES.md.
 - A stored reply is only handed to its student or the studio's coach. Anyone else who asks for it by
   its id, or asks for a list that isn't their own, gets the same refusal whether or not it exists
   (7).
-- Where there's a coach code, a request to open a studio is approved just when it has that code (8).
-- The server doesn't listen until the step that updates an earlier release's notes has returned.
+- Where there's a coach code, opening a studio is approved just when that code is given (8).
+- The server answers no request until its update of an earlier release's notes has run.
 
 **Where the proofs stop.** They trust the server library's sign-in and store, and say nothing of
 panics or timing. They start after the IPA has been read, and take each sound's classes as given.
@@ -180,8 +180,8 @@ pages relies on no piece being listed twice.
 - Reading `COACH_CODE`, `HOST` and `HOSTS`, and that the code stays out of responses and the log.
 - That a cursor is refused once the order or its piece's lyrics have changed (9), and how large a
   page can be.
-- What that update does to a stored note. src/upgrade.tests starts the whole server on rows that are
-  written as an earlier release had them.
+- Updating a stored note after a change in how IPA is read. src/upgrade.tests starts the whole
+  server on rows that are written as an earlier release had them.
 - That no other request, including a student's own list and any write, lets an outsider tell that a
   student has replied.
 
