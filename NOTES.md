@@ -8,7 +8,7 @@ None.
 2. A note never appears in another language's lyrics.
 3. A note's description fits all my examples, and no narrower one would.
 4. If no description fits both my examples and my exceptions, I'm told which ones clash.
-5. As a student, I see a note at every matching place in my own pieces, and nowhere else.
+5. As a student, I see a published note at every matching place in my own pieces, and nowhere else.
 6. The passages for my next performance come first.
 7. Only my coach and I can see my replies.
 8. Where there's a coach code, nobody opens a studio without it.
@@ -16,6 +16,11 @@ None.
    being told to start again.
 10. A note always has an example, and moving its examples never changes its language or loses a
     reply.
+11. A student never sees a draft's text, or where it would appear.
+12. If nothing has changed and my note has room for a mark, adding a suggestion as an example is
+    accepted, and the note reaches exactly `gains` more places.
+13. A place that could be suggested is only left out by `limit`, or because an earlier one gives the
+    same description.
 
 ## Other rules
 - A member can have one studio, and can study in any number of other people's.
@@ -37,12 +42,17 @@ None.
 - IPA's two ways to write one sound are equal, and are shown as the first of each pair: y̯ and y̑, ŋ̩
   and ŋ̍, ɡ̥ and ɡ̊, ɚ and ə˞, ɝ and ɜ˞, ɫ and l̴, t͡sʲ and tʲ͡sʲ.
 - A release that reads IPA differently updates the stored notes when it first starts. A note whose
-  marks would then clash is left as it was, and may appear nowhere until the coach revises it.
+  marks would then clash is left as it was. Until the coach revises it, it may appear nowhere, and
+  it has no suggestions, since any new example would be refused.
 - A mark that clashes is refused and not kept. The whole request is refused, and the note stays as
   it was. So an exception where the note now appears always clashes, until an example is unmarked.
 - A mark in another language than the note's is refused with 422, even if it's an exception.
 - A note starts with the spot that it was posted on as its first example. Examples keep their order,
   and added ones go last. Unmarking a spot that isn't marked does nothing.
+- A note that has no room for a mark still gets suggestions.
+- An empty `symbol` is a `bad_symbol`, and spaces around one are ignored. A caller who may not see
+  the note is told that first.
+- A draft counts toward a studio's notes, and its marks hold their lyrics as any note's do.
 - A piece can't be deleted while a note marks it, or revised so that a marked spot's number, word,
   sound, surroundings or language would change.
 - Deleting a piece takes it out of every repertoire, and dropping one takes it off that student's
@@ -55,6 +65,7 @@ None.
 - A page of passages ends once it has reached 1 MB, whatever its `limit`.
 - The coach can write in a student's replies, and either of the two can delete one. They're listed
   newest first. A student can still reply to a note that no longer reaches their pieces.
+- A reply to a draft is refused for that reason, even if its thread is full.
 - Replies are deleted with their note, or when their student leaves. A coach who closes her account
   deletes her whole studio.
 - A write that's repeated with its `idempotency-key` gets its first response, so an author can get
