@@ -44,7 +44,27 @@ pub fn Viewer.studio(self, state: State) -> Studio { @open(state.studios.get(@re
 
 pub fn Viewer.piece(self, state: State, id: Str) -> Piece { @open(state.pieces.get(@key(id))) }
 
-pub fn Viewer.note(self, state: State, id: Str) -> Note { @open(state.notes.get(@key(id))) }
+// To a student, a draft doesn't exist.
+pub fn Viewer.note(self, state: State, id: Str) -> Note {
+  claim if succeeds and result.is_draft { @id == @reader.owner }
+
+  if @is_coach() {
+    @open(state.notes.get(@key(id)))
+  } else {
+    error.found(@published_note(state, id))
+  }
+}
+
+// Returns none for a draft, even to the coach.
+pub fn Viewer.published_note(self, state: State, id: Str) -> Note? {
+  claim if succeeds and result is some(note) { not note.is_draft }
+  claim if state.notes.row((@reader.owner, id))?.read(@reader) is some(stored) {
+    if not stored.is_draft { succeeds and result == stored }
+  }
+
+  found = @open(state.notes.get(@key(id)))
+  if found.is_draft { none } else { found }
+}
 
 // To a student, the other students don't exist.
 pub fn Viewer.student(self, state: State, id: Str) -> Student {

@@ -13,6 +13,9 @@
 // - A piece on a program is left out of the practice order. `State.rules` refuses to save that.
 // - A third person reads a student's reply. The claims below, in access.stet and in privacy.stet
 //   rule that out.
+// - A student sees a draft, or where it would appear. The claims in access.stet only hand one to
+//   the coach, and those in routes/passages.stet leave it out of a student's pages whoever reads
+//   them.
 // - Someone opens a studio without the coach code. A `Studio` is only made with an `Approval`, and
 //   the claims in approval.stet say who gets one.
 
@@ -57,6 +60,7 @@ claim never uses access.Viewer.open except [
   access.Viewer.studio,
   access.Viewer.piece,
   access.Viewer.note,
+  access.Viewer.published_note,
   access.Viewer.student,
   access.Viewer.reply,
 ]

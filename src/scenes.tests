@@ -78,3 +78,24 @@ pub fn Studio.add_note(self, text: Str, examples: [Spot], exceptions: [Spot] = [
 pub fn reply_json(note: Str, text: Str) -> Text {
   json.object().put("note", note).put("text", text).finish()
 }
+
+pub fn Studio.add_draft(self, text: Str, example: Spot) -> Reply {
+  @post("/notes", json.object().put("text", text).put("spot", example).put("draft", true).finish())
+}
+
+pub fn Studio.revise(self, note: Str, body: Str) -> Reply {
+  @coach.patch("{@path}/notes/{note}", body)
+}
+
+// A studio with three pieces, and a student who has them all.
+pub data Lieder { studio: Studio, sam: Student, a: Text, b: Text }
+
+pub fn open_lieder() -> Lieder {
+  studio = open_studio("cora")
+  a = studio.add_piece("A", ["ich nicht = ʔɪç nɪçt", "dich leicht = dɪç la͡ɪçt"])
+  b = studio.add_piece("B", ["nicht Mädchen = nɪçt ˈmɛːt.çən", "ach = ʔax"])
+  c = studio.add_piece("C", ["Milch = mɪlç"], "de-at")
+  sam = studio.enroll("sam")
+  for piece in [a, b, c] { sam.learn(piece) }
+  Lieder { studio, sam, a, b }
+}

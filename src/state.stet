@@ -27,7 +27,7 @@ pub data Piece { title: Title, lyrics: Lyrics }
 pub data Student { name: Text, repertoire: Repertoire = Repertoire {} }
 
 // Each page of passages reads all of its studio's notes, so their marks are shared and not copied.
-pub data Note { text: Message, reach: Frozen<Reach> }
+pub data Note { text: Message, reach: Frozen<Reach>, is_draft: Bool = false }
 
 // A message about a note between a student and the coach, either of whom may be its author.
 pub data Reply { note: Text, student: Text, author: Text, text: Message, sent_at: Moment }

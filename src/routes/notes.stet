@@ -28,6 +28,7 @@ data ClashView is Json { exception: PlaceView, examples: List<PlaceView> }
 data NoteView is Json {
   id: Text,
   text: Text,
+  draft: Bool,
   language: Text,
   description: Description,
   examples: List<PlaceView>,
@@ -43,6 +44,7 @@ fn note_view(id: Str, note: Note) -> NoteView {
   NoteView {
     id,
     text: note.text,
+    draft: note.is_draft,
     language: marks.language(),
     description: note.reach.description,
     examples: marks.examples.map(place_view),
@@ -136,6 +138,7 @@ data NewNote is Json {
   spot: Spot,
   examples: List<Spot> = [],
   exceptions: List<Spot> = [],
+  draft: Bool = false,
 }
 
 fn create(caller: SignedIn<Text>, request: Request, studio: Str, new: NewNote) -> Response {
@@ -145,6 +148,7 @@ fn create(caller: SignedIn<Text>, request: Request, studio: Str, new: NewNote) -
     note = Note {
       text: new.text,
       reach: Frozen.of(reach_of(state, coach, examples, new.exceptions)),
+      is_draft: new.draft,
     }
 
     id = tx.new_id()
@@ -171,6 +175,7 @@ fn show(caller: SignedIn<Text>, request: Request, studio: Str, note: Str) -> Not
 
 data Revision is Json {
   text: Message?,
+  draft: Bool? = none,
   unmark: List<Spot> = [],
   add_examples: List<Spot> = [],
   add_exceptions: List<Spot> = [],
@@ -200,6 +205,7 @@ fn revise(
     revised = Note {
       text: revision.text else current.text,
       reach: Frozen.of(reach_of(state, coach, examples, exceptions, marks.language())),
+      is_draft: revision.draft else current.is_draft,
     }
 
     state.notes.put(coach.key(note), Private(studio, revised))

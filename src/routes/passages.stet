@@ -9,7 +9,7 @@ import /src/access { Viewer }
 import /src/diction/lyrics { Line, Ordinal }
 import /src/diction/repertoire { Assignment }
 import /src/diction/travel { NotedPlace, TravelingNote }
-import /src/state { database, Piece, State }
+import /src/state { database, Note, Piece, State }
 import ./paging { Page, PageSize, Wanted }
 
 pub fn add_routes(edit router: http.Router<Text>) {
@@ -43,7 +43,7 @@ fn for_student(
   database.read(request, state => {
     viewer = access.viewer_for(state, caller, studio)
     order = viewer.student(state, student).repertoire.practice_order(now)
-    find_page(state, viewer, order, studio_notes(state, viewer, studio), wanted)
+    find_page(state, viewer, order, published_notes(state, viewer, studio), wanted)
   })
 }
 
@@ -59,22 +59,33 @@ fn for_note(
     coach = access.coach_for(state, caller, studio)
     library = state.pieces.keys_in(:under(studio))
       .map(((_, piece)) => Assignment { piece, performance: none })
-    find_page(state, coach, library, [traveling_note(state, coach, note)], wanted)
+    find_page(state, coach, library, [traveling_note(note, coach.note(state, note))], wanted)
   })
 }
 
-fn studio_notes(state: State, viewer: Viewer, studio: Str) -> List<TravelingNote> {
+// Drafts are left out here, so that they can't even affect where a page ends.
+fn published_notes(state: State, viewer: Viewer, studio: Str) -> List<TravelingNote> {
   claim if succeeds {
     every id: Text {
-      if state.notes.has((studio, id)) { result.has(traveling_note(state, viewer, id)) }
+      if state.notes.has((studio, id)) and viewer.published_note(state, id) is some(note) {
+        result.has(traveling_note(id, note))
+      }
     }
   }
 
-  state.notes.keys_in(:under(studio)).map(((_, id)) => traveling_note(state, viewer, id))
+  claim if succeeds {
+    every found in result {
+      viewer.published_note(state, found.id) is some(note)
+        and not note.is_draft
+        and found == traveling_note(found.id, note)
+    }
+  }
+
+  state.notes.keys_in(:under(studio))
+    .filter_map(((_, id)) => viewer.published_note(state, id).map(note => traveling_note(id, note)))
 }
 
-fn traveling_note(state: State, viewer: Viewer, id: Str) -> TravelingNote {
-  note = viewer.note(state, id)
+fn traveling_note(id: Str, note: Note) -> TravelingNote {
   TravelingNote { id, text: note.text, reach: note.reach }
 }
 

@@ -1,0 +1,84 @@
+// Drafts, from the side of the coach who writes them and of the student who mustn't see them.
+import json { Json }
+import server/scenarios { Reply, kill, start }
+import server/two_worlds
+import ./diction/lyrics { Spot }
+import ./scenes { Lieder, open_lieder, open_studio, spot, with_server }
+
+with scenarios
+
+data Noted { spot: Spot, notes: List<Text> }
+data NoteText { id: Text, text: Text }
+data Passage { places: List<Noted>, notes: List<NoteText> }
+data Passages is Json { items: List<Passage> }
+
+fn passages(page: Reply) -> List<Passage> { json.decode<Passages>(page.body).items }
+
+// One passage for each spot, with just this note in it.
+fn only_at(spots: [Spot], id: Str, text: Str) -> List<Passage> {
+  spots.map(it => Passage {
+    places: [Noted { spot: it, notes: [id] }],
+    notes: [NoteText { id, text }],
+  })
+}
+
+test "a draft stays out of a student's passages until it's published" {
+  with_server(() => {
+    Lieder { studio, sam, a, .. } = open_lieder()
+    (ich, dich) = (spot(a, 1, 3), Spot { ..spot(a, 1, 3), line: 2 })
+    posted = studio.add_draft("Hm", ich)
+    note = posted.text_at("id")
+    expect posted.json_at("draft") == "true"
+    expect studio.get("/notes").json_at("items.0") == posted.body
+    expect passages(studio.get("/notes/{note}/passages")) == only_at([ich, dich], note, "Hm")
+
+    expect studio.revise(note, `{"text":"Not ʃ"}`).status() == 200
+    kill()
+    start([])
+    expect studio.get("/notes/{note}").json_at("draft") == "true"
+    for reader in [sam.client, studio.coach] {
+      expect reader.get("{sam.path}/passages").body == `{"items":[],"next":null}`
+    }
+
+    expect studio.revise(note, `{"draft":false}`).json_at("draft") == "false"
+    expect passages(sam.client.get("{sam.path}/passages")) == only_at([ich, dich], note, "Not ʃ")
+  })
+}
+
+test "a draft is hidden beside a published note, and follows the rules for marks" {
+  with_server(() => {
+    Lieder { studio, sam, a, b } = open_lieder()
+    draft = studio.add_draft("N", spot(a, 1, 3)).text_at("id")
+    published = studio.add_note("M", [spot(a, 2, 3)]).text_at("id")
+    expect passages(sam.client.get("{sam.path}/passages"))
+      == only_at([spot(a, 2, 3), spot(b, 1, 3)], published, "M")
+
+    dich: List<Spot> = [Spot { ..spot(a, 1, 3), line: 2 }]
+    clashing = json.object().put("draft", false).put("add_exceptions", dich).finish()
+    refused = studio.revise(draft, clashing)
+    expect refused.status() == 409 and refused.text_at("error") == "clash"
+    expect studio.get("/notes/{draft}").json_at("draft") == "true"
+
+    expect studio.coach.delete("{studio.path}/pieces/{a}").status() == 409
+    expect studio.coach.delete("{studio.path}/notes/{published}").status() == 204
+    expect studio.coach.delete("{studio.path}/pieces/{a}").status() == 409
+  })
+}
+
+test "a student can't tell that there's a draft" {
+  set_time_limit(15m)
+  two_worlds.run(with_server, worlds => {
+    studio = open_studio("cora")
+    (sam, song) = (studio.enroll("sam"), studio.add_piece("Lied", ["ich = ʔɪç"]))
+    sam.learn(song)
+    _ = worlds.secretly(
+      owner: studio.coach,
+      outsiders: [sam.client],
+      () => studio.add_draft("lisp", spot(song, 1, 3)),
+    )
+
+    // The test makes up every other request, but not these two.
+    _ = sam.client.put("{studio.path}/pieces/{song}", scenes.piece_json("Lied", ["ich = ʔɪç"]))
+    _ = sam.schedule("2027-04-01T19:30:00Z", [song])
+  })
+}
