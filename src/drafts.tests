@@ -1,9 +1,10 @@
 // Drafts, from the side of the coach who writes them and of the student who mustn't see them.
 import json { Json }
+import tasks
 import server/scenarios { Reply, kill, start }
 import server/two_worlds
 import ./diction/lyrics { Spot }
-import ./scenes { Lieder, open_lieder, open_studio, spot, with_server }
+import ./scenes { Lieder, open_lieder, open_studio, reply_json, spot, with_server }
 
 with scenarios
 
@@ -62,6 +63,69 @@ test "a draft is hidden beside a published note, and follows the rules for marks
     expect studio.coach.delete("{studio.path}/pieces/{a}").status() == 409
     expect studio.coach.delete("{studio.path}/notes/{published}").status() == 204
     expect studio.coach.delete("{studio.path}/pieces/{a}").status() == 409
+  })
+}
+
+test "a note that goes back to being a draft keeps its replies, and takes no more" {
+  with_server(() => {
+    Lieder { studio, sam, a, .. } = open_lieder()
+    posted = studio.add_note("Not ʃ", [spot(a, 1, 3)])
+    expect posted.json_at("draft") == "false"
+    (note, path) = (posted.text_at("id"), "{sam.path}/replies")
+    body = reply_json(note, "It's hard")
+    first = sam.client.post(path, body).text_at("id")
+
+    expect studio.revise(note, `{"draft":true}`).status() == 200
+    expect passages(sam.client.get("{sam.path}/passages")).is_empty()
+    for reader in [sam.client, studio.coach] {
+      expect reader.get(path).text_at("items.0.id") == first
+    }
+
+    (hidden, unknown) = (sam.client.post(path, body), sam.client.post(path, reply_json("x", "Hm")))
+    expect hidden.status() == 404 and unknown.status() == 404 and hidden.body == unknown.body
+    refused = studio.coach.post(path, body)
+    expect refused.status() == 409 and refused.text_at("error") == "draft"
+
+    expect studio.revise(note, `{"draft":false}`).status() == 200
+    for author in [sam.client, studio.coach] { expect author.post(path, body).status() == 201 }
+    expect sam.client.get(path).int_at("items.size") == 3
+  })
+}
+
+test "a draft's full thread doesn't give it away, and its replies can be deleted" {
+  with_server(() => {
+    Lieder { studio, sam, a, .. } = open_lieder()
+    note = studio.add_note("Not ʃ", [spot(a, 1, 3)]).text_at("id")
+    (path, body) = ("{sam.path}/replies", reply_json(note, "Hm"))
+    ids = List.filled_by(50, _ => sam.client.post(path, body).text_at("id"))
+    expect studio.revise(note, `{"draft":true}`).status() == 200
+    expect sam.client.post(path, body).status() == 404
+    expect studio.coach.post(path, body).text_at("error") == "draft"
+
+    expect sam.client.delete("{studio.path}/replies/{ids[0]}").status() == 204
+    expect studio.coach.delete("{studio.path}/replies/{ids[1]}").status() == 204
+    expect studio.get("/replies").int_at("items.size") == 48
+  })
+}
+
+test "a reply that is sent as its note becomes a draft is either kept or refused" {
+  with_server(() => {
+    Lieder { studio, sam, a, .. } = open_lieder()
+    note = studio.add_note("Not ʃ", [spot(a, 1, 3)]).text_at("id")
+    statuses = simulate(only: [], () => tasks.map_index(3, i => {
+      sent = match i {
+        0 => sam.client.post("{sam.path}/replies", reply_json(note, "It's hard"))
+        1 => studio.revise(note, `{"draft":true}`)
+        else => studio.revise(note, `{"text":"Forward"}`)
+      }
+
+      sent.status()
+    }))
+
+    expect statuses is [201 | 404, 200, 200]
+    expect studio.get("/replies").int_at("items.size") == Int(statuses[0] == 201)
+    shown = studio.get("/notes/{note}")
+    expect shown.json_at("draft") == "true" and shown.text_at("text") == "Forward"
   })
 }
 

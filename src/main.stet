@@ -16,6 +16,7 @@
 // - A student sees a draft, or where it would appear. The claims in access.stet only hand one to
 //   the coach, and those in routes/passages.stet leave it out of a student's pages whoever reads
 //   them.
+// - A draft gets a reply. `State.rules` refuses to save that.
 // - Someone opens a studio without the coach code. A `Studio` is only made with an `Approval`, and
 //   the claims in approval.stet say who gets one.
 

@@ -237,6 +237,14 @@ pub State is saved_state.Stored {
     })
 
     tx.guard_rule("only its student and the coach write or delete a reply", own_thread)
+
+    not_to_draft = replies.all_changes(before.replies, ((studio, _), _, new) => {
+      reader = private_rows.read_as(studio)
+      reply = new?.read(reader) else return true
+      notes.get((studio, reply.note))?.read(reader)?.is_draft != true
+    })
+
+    tx.guard_rule("nobody replies to a draft", not_to_draft)
     guard_quotas(before, after, edit tx)
   }
 }

@@ -16,11 +16,18 @@ fn sample_state() -> State {
   state
 }
 
-fn put_note(edit state: State, id: Str, transcription: Str = "ʔɪç", language: Language = "de") {
+fn put_note(
+  edit state: State,
+  id: Str,
+  transcription: Str = "ʔɪç",
+  language: Language = "de",
+  is_draft: Bool = false,
+) {
   sung = Lyrics { ..sample_lyrics(transcription), language }
   marks = Marks { examples: sung.places("song", 1)[2..], exceptions: [] }
   :found(found) = reach.find(marks) else panic("one mark can't clash")
-  state.notes.put(("cora", id), Private("cora", Note { text: "Not ʃ", reach: Frozen.of(found) }))
+  note = Note { text: "Not ʃ", reach: Frozen.of(found), is_draft }
+  state.notes.put(("cora", id), Private("cora", note))
 }
 
 fn sample_lyrics(transcription: Str = "ʔɪç") -> Lyrics {
@@ -113,6 +120,16 @@ test "only its student and the coach write or delete a reply, each in their own 
   may_write = user == author and user != "tia"
   expect is_allowed(user, state => add_reply(edit state, "another", author)) == may_write
   expect is_allowed(user, state => state.replies.remove(("cora", "reply"))) == (user != "tia")
+}
+
+test "nobody replies to a draft" {
+  is_draft = each(false, true)
+  is_saved = is_allowed("cora", state => {
+    put_note(edit state, "note", is_draft: is_draft)
+    add_reply(edit state, "another", "cora")
+  })
+
+  expect is_saved == not is_draft
 }
 
 test "a closed account leaves nothing behind, and each batch keeps the rules" {

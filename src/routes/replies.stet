@@ -55,7 +55,10 @@ fn create(
   database.write(request, caller, (state, tx) => {
     viewer = access.viewer_for(state, caller, studio)
     _ = viewer.student(state, student)
-    _ = viewer.note(state, new.note)
+    if viewer.note(state, new.note).is_draft {
+      fail error.conflict("a draft can't be replied to until it's published", code: "draft")
+    }
+
     check_room(state, studio, student, new.note)
     reply = Reply { note: new.note, student, author: tx.user_id, text: new.text, sent_at: tx.now }
     id = tx.new_id()
