@@ -27,7 +27,7 @@ test "a draft stays out of a student's passages until it's published" {
   with_server(() => {
     Lieder { studio, sam, a, .. } = open_lieder()
     (ich, dich) = (spot(a, 1, 3), Spot { ..spot(a, 1, 3), line: 2 })
-    posted = studio.add_draft("Hm", ich)
+    posted = studio.add_note("Hm", [ich], draft: true)
     note = posted.text_at("id")
     expect posted.json_at("draft") == "true"
     expect studio.get("/notes").json_at("items.0") == posted.body
@@ -49,7 +49,7 @@ test "a draft stays out of a student's passages until it's published" {
 test "a draft is hidden beside a published note, and follows the rules for marks" {
   with_server(() => {
     Lieder { studio, sam, a, b } = open_lieder()
-    draft = studio.add_draft("N", spot(a, 1, 3)).text_at("id")
+    draft = studio.add_note("N", [spot(a, 1, 3)], draft: true).text_at("id")
     published = studio.add_note("M", [spot(a, 2, 3)]).text_at("id")
     expect passages(sam.client.get("{sam.path}/passages"))
       == only_at([spot(a, 2, 3), spot(b, 1, 3)], published, "M")
@@ -138,7 +138,7 @@ test "a student can't tell that there's a draft" {
     _ = worlds.secretly(
       owner: studio.coach,
       outsiders: [sam.client],
-      () => studio.add_draft("lisp", spot(song, 1, 3)),
+      () => studio.add_note("lisp", [spot(song, 1, 3)], draft: true),
     )
 
     // The test makes up every other request, but not these two.

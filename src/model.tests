@@ -1,5 +1,5 @@
-// Runs generated requests against the server and against a plain model of rules 1 to 6 and 10 in
-// NOTES.md. The model shares no code with the server. Its notes are all on a word's last sound.
+// Runs generated requests against the server and against a plain model of rules 1 to 6, 10 and 11
+// in NOTES.md. The model shares no code with the server. Its notes are all on a word's last sound.
 import json { Json }
 import server/scenarios { Reply, day, kill, start, wait }
 import ./diction/lyrics { Spot }
@@ -32,7 +32,8 @@ type Singer = sam | tia
 type Day = Int where 0 <= it < 3
 
 type Action =
-  | post(Mark, Marks, Marks)
+  | post(Mark, Marks, Marks, is_draft: Bool)
+  | set_draft(Bool)
   | add_example(Mark)
   | add_exception(Mark)
   | unmark_examples
@@ -56,6 +57,7 @@ data Note {
   language: Text,
   examples: List<Mark>,
   exceptions: List<Mark>,
+  is_draft: Bool,
   replies: List<Text> = [],
 }
 
@@ -105,7 +107,7 @@ fn World.expected(self, pupil: Pupil) -> List<Sighting> {
     for position in 0..4 {
       mark = Mark { song, position }
       for note in @notes {
-        if @appears(note, mark) {
+        if not note.is_draft and @appears(note, mark) {
           seen.push(Sighting { spot: @spot(mark), note: note.id, text: note.text })
         }
       }
@@ -166,7 +168,7 @@ fn song_json(song: Song, words: [Word]) -> Text {
 data Named { spot: Spot }
 data SeenClash { exception: Named, examples: List<Named> }
 data Refusal is Json { detail: List<SeenClash> }
-data Accepted is Json { text: Text, language: Text, examples: List<Named> }
+data Accepted is Json { text: Text, draft: Bool, language: Text, examples: List<Named> }
 
 // Expects the reply to refuse the note just if its marks disagree, and returns whether they agree.
 fn World.expect_verdict(self, note: Note, reply: Reply) -> Bool {
@@ -184,7 +186,7 @@ fn World.expect_verdict(self, note: Note, reply: Reply) -> Bool {
   if clashing.is_empty() {
     examples = Set.of(@spots(note.examples)).keys().map(spot => Named { spot })
     expect json.decode<Accepted>(reply.body)
-      == Accepted { text: note.text, language: note.language, examples }
+      == Accepted { text: note.text, draft: note.is_draft, language: note.language, examples }
     return true
   }
 
@@ -213,12 +215,13 @@ fn World.send_revision(edit self, body: Str, change: fn(edit Note)) {
 
 fn World.act(edit self, action: Action) {
   match action {
-    :post(posted_on, more, exceptions) => {
+    :post(posted_on, more, exceptions, is_draft) => {
       (text, language) = ("Note {@notes.size}", posted_on.song.language)
-      note = Note { id: "", text, language, examples: [posted_on] + more, exceptions }
-      reply = @studio.add_note(note.text, @spots(note.examples), @spots(exceptions))
+      note = Note { id: "", text, language, examples: [posted_on] + more, exceptions, is_draft }
+      reply = @studio.add_note(note.text, @spots(note.examples), @spots(exceptions), is_draft)
       if @expect_verdict(note, reply) { @notes.push(Note { ..note, id: reply.text_at("id") }) }
     }
+    :set_draft(is_draft) => @revise("draft", is_draft, note => note.is_draft = is_draft)
     :add_example(mark) => @revise("add_examples", @spots([mark]), note => note.examples.push(mark))
     :add_exception(mark) =>
       @revise("add_exceptions", @spots([mark]), note => note.exceptions.push(mark))
@@ -240,7 +243,8 @@ fn World.act(edit self, action: Action) {
     :reply(singer) => if edit @notes.last() is some(latest) {
       student = @pupils[Int(singer)].student
       posted = student.client.post("{student.path}/replies", reply_json(latest.id, "Hm"))
-      latest.replies.push(posted.text_at("id"))
+      expect posted.status() == if latest.is_draft { 404 } else { 201 }
+      if not latest.is_draft { latest.replies.push(posted.text_at("id")) }
     }
     :reword => @revise<Text>("text", "Reworded", note => note.text = "Reworded")
     :delete_note => if not @notes.is_empty() {
@@ -310,7 +314,7 @@ fn new_world() -> World {
   var world = World { studio, ids, words, pupils }
   for song in Song.all { world.act(:learn(:sam, song)) }
   (tod, lied) = (Mark { song: :first, position: 0 }, Mark { song: :second, position: 3 })
-  world.act(:post(tod, [lied], [Mark { song: :first, position: 1 }]))
+  world.act(:post(tod, [lied], [Mark { song: :first, position: 1 }], is_draft: false))
   world.act(:reply(:sam))
   world
 }

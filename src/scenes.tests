@@ -69,18 +69,21 @@ pub fn spot(piece: Str, word: Ordinal, sound: Ordinal) -> Spot {
   Spot { piece, line: 1, word, sound }
 }
 
-// Posts a note on the first of the examples.
-pub fn Studio.add_note(self, text: Str, examples: [Spot], exceptions: [Spot] = []) -> Reply {
-  body = json.object().put("text", text).put("spot", examples[0]).put("examples", examples[1..])
+// Posts a note on the first of the examples, and only sends `draft` if it's given.
+pub fn Studio.add_note(
+  self,
+  text: Str,
+  examples: [Spot],
+  exceptions: [Spot] = [],
+  draft: Bool? = none,
+) -> Reply {
+  var body = json.object().put("text", text).put("spot", examples[0]).put("examples", examples[1..])
+  if draft is some(is_draft) { body = body.put("draft", is_draft) }
   @post("/notes", body.put("exceptions", exceptions).finish())
 }
 
 pub fn reply_json(note: Str, text: Str) -> Text {
   json.object().put("note", note).put("text", text).finish()
-}
-
-pub fn Studio.add_draft(self, text: Str, example: Spot) -> Reply {
-  @post("/notes", json.object().put("text", text).put("spot", example).put("draft", true).finish())
 }
 
 pub fn Studio.revise(self, note: Str, body: Str) -> Reply {
