@@ -60,6 +60,24 @@ pub fn Description.fits(self, other: Description) -> Bool {
     and allows(@ends_word, other.ends_word)
 }
 
+// A set of a description's fields, with a bit for each.
+pub type Fields = u64
+
+// Returns the fields that keep this description from fitting `other`. They're the ones that it
+// would have to give up to take that as an example.
+pub fn Description.misfits(self, other: Description) -> Fields {
+  (@sound.misfits(other.sound) << 43)
+    | (@preceded_by.misfits(other.preceded_by) << 25)
+    | (@followed_by.misfits(other.followed_by) << 7)
+    | misfit(@stress, other.stress, 6)
+    | misfit(@is_stressed, other.is_stressed, 5)
+    | misfit(@syllable_part, other.syllable_part, 4)
+    | misfit(@starts_syllable, other.starts_syllable, 3)
+    | misfit(@ends_syllable, other.ends_syllable, 2)
+    | misfit(@starts_word, other.starts_word, 1)
+    | misfit(@ends_word, other.ends_word, 0)
+}
+
 // Returns the narrowest description that fits all of the examples.
 pub fn narrowest(examples: [Description]) -> Description {
   require not examples.is_empty()
@@ -116,7 +134,7 @@ fn Description.shared_with(self, other: Description) -> Description {
   }
 }
 
-fn SoundClass.fits(self, other: SoundClass) -> Bool {
+pub fn SoundClass.fits(self, other: SoundClass) -> Bool {
   allows(@symbol, other.symbol)
     and allows(@letter, other.letter)
     and allows(@kind, other.kind)
@@ -135,6 +153,27 @@ fn SoundClass.fits(self, other: SoundClass) -> Bool {
     and allows(@is_rhotic, other.is_rhotic)
     and allows(@is_long, other.is_long)
     and allows(@is_syllabic, other.is_syllabic)
+}
+
+fn SoundClass.misfits(self, other: SoundClass) -> Fields {
+  misfit(@symbol, other.symbol, 17)
+    | misfit(@letter, other.letter, 16)
+    | misfit(@kind, other.kind, 15)
+    | misfit(@articulation, other.articulation, 14)
+    | misfit(@manner, other.manner, 13)
+    | misfit(@is_obstruent, other.is_obstruent, 12)
+    | misfit(@is_palatalized, other.is_palatalized, 11)
+    | misfit(@is_aspirated, other.is_aspirated, 10)
+    | misfit(@height, other.height, 9)
+    | misfit(@backness, other.backness, 8)
+    | misfit(@is_rounded, other.is_rounded, 7)
+    | misfit(@is_tense, other.is_tense, 6)
+    | misfit(@is_diphthong, other.is_diphthong, 5)
+    | misfit(@is_voiced, other.is_voiced, 4)
+    | misfit(@is_nasal, other.is_nasal, 3)
+    | misfit(@is_rhotic, other.is_rhotic, 2)
+    | misfit(@is_long, other.is_long, 1)
+    | misfit(@is_syllabic, other.is_syllabic, 0)
 }
 
 fn SoundClass.shared_with(self, other: SoundClass) -> SoundClass {
@@ -161,6 +200,10 @@ fn SoundClass.shared_with(self, other: SoundClass) -> SoundClass {
 }
 
 fn allows<T: Equal>(wanted: T?, found: T?) -> Bool { wanted is none or wanted == found }
+
+fn misfit<T: Equal>(wanted: T?, found: T?, bit: Int) -> Fields {
+  if allows(wanted, found) { 0 } else { 1 << bit }
+}
 
 fn common<T: Equal + Copy>(a: T?, b: T?) -> T? {
   if a == b { a } else { none }
