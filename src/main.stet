@@ -41,6 +41,7 @@ import ./routes/repertoires
 import ./routes/replies
 import ./routes/students
 import ./routes/studios
+import ./routes/suggestions
 import ./state { database }
 
 // A route can only read a stored row through access.stet, for someone who belongs to its studio.
@@ -81,6 +82,7 @@ fn add_routes(edit router: http.Router<Text>) {
   repertoires.add_routes(edit router)
   notes.add_routes(edit router)
   passages.add_routes(edit router)
+  suggestions.add_routes(edit router)
   replies.add_routes(edit router)
   router.health("/healthz", () => true)
 }

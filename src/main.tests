@@ -41,6 +41,7 @@ fn set_up_customer(name: Str) -> Customer {
   cursor = studio.get("/notes/{note}/passages?limit=1").text_at("next")
   expect studio.get("/notes/{note}/passages?from={cursor}").status() == 200
   expect student.client.get("{student.path}/passages?from={cursor}").status() == 200
+  expect studio.get("/notes/{note}/suggestions?symbol=m").status() == 200
   Customer {
     people: [studio.coach, student.client],
     refused: [

@@ -35,9 +35,9 @@ fn restart_on_old_data() {
   start([])
 }
 
-fn put_old_note(edit state: State, studio: Str, example: Place) {
+fn put_old_note(edit state: State, studio: Str, example: Place, exceptions: [Place] = []) {
   :found(found) =
-    reach.find(Marks { examples: [example], exceptions: [] }) else panic("one mark can't clash")
+    reach.find(Marks { examples: [example], exceptions }) else panic("these marks agreed")
   state.notes.put((studio, "old"), Private(studio, Note { text: "Hm", reach: Frozen.of(found) }))
 }
 
@@ -68,6 +68,28 @@ test "a note from before two spellings were read as one reaches both once the se
 
     restart_on_old_data()
     expect noted_for(sam) == songs.map(song => Noted { spot: spot(song, 1, 2), notes: ["old"] })
+  })
+}
+
+// Only their spelling kept the exception apart from the example, so the two now clash.
+fn add_clashing_note(edit state: State, key: InStudio) {
+  line = stored_line("eu äu", "ɔy\u{311} ɔy\u{32f}")
+  var places = Lyrics { language: "de", lines: [line] }.places(key.1, 1)
+  places[1].description.sound.symbol = "y\u{311}"
+  put_old_note(edit state, key.0, places[1], [places[3]])
+  set_phonetics_version(edit state, 1)
+}
+
+test "a note whose marks now clash has no suggestions until it's revised" {
+  scenarios.run(main.main, other_programs: _ => earlier_release(add_clashing_note), () => {
+    studio = open_studio("cora")
+    song = studio.add_piece("Lied", ["eu äu = ɔy\u{311} ɔy\u{32f}"])
+
+    restart_on_old_data()
+    expect studio.get("/notes/old/suggestions?symbol=%C9%94").body == `{"reached":0,"items":[]}`
+    exception: List<lyrics.Spot> = [spot(song, 2, 2)]
+    expect studio.revise("old", json.object().put("unmark", exception).finish()).status() == 200
+    expect studio.get("/notes/old/suggestions?symbol=%C9%94").int_at("items.0.gains") == 2
   })
 }
 

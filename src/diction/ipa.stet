@@ -61,6 +61,14 @@ pub fn parse(transcription: Str) -> List<Word> {
   words
 }
 
+// Returns none unless the transcription is just one sound, with no stress mark.
+pub fn parse_sound(transcription: Str) -> Sound? {
+  words = parse(transcription) catch _ { return none }
+  [word] = words else return none
+  [Syllable { stress: :unstressed, sounds: [sound] }] = word.syllables else return none
+  sound
+}
+
 fn parse_syllables(word: Str) -> List<Syllable> {
   var syllables = List<Syllable>()
   for dotted in word.split('.') {

@@ -4,7 +4,8 @@ import server/http
 import server/store
 
 pub type PageSize = Int where 1 <= it <= 200
-pub data Wanted is http.Query { from: Text = "", limit: PageSize = 50 }
+pub const default_size = 50
+pub data Wanted is http.Query { from: Text = "", limit: PageSize = default_size }
 
 pub data Page<T> { items: List<T>, next: Text? }
 pub Page<T: Json> is Json { writes_null = true }

@@ -1,0 +1,88 @@
+// Suggests the coach's next example for a note.
+import error
+import json { Json }
+import server/http { Request, SignedIn }
+import server/verbs { Verbs }
+import /src/access { Viewer }
+import /src/diction/ipa
+import /src/diction/lyrics { Spot }
+import /src/diction/reach { Reach }
+import /src/diction/suggestions { Suggestion, Survey }
+import /src/state { database, State }
+import ./paging { PageSize }
+
+pub fn add_routes(edit router: http.Router<Text>) {
+  router.read("GET /studios/:studio/notes/:note/suggestions", list)
+}
+
+// An empty `symbol` is refused, and isn't taken for a missing one.
+data Wanted { symbol: Text?, limit: PageSize = paging.default_size }
+Wanted is http.Query { null_is_none = false }
+
+data SuggestionView { spot: Spot, word: Text, symbol: Text?, title: Text, text: Text, gains: Int }
+data Suggestions is Json { reached: Int, items: List<SuggestionView> }
+
+fn list(
+  caller: SignedIn<Text>,
+  request: Request,
+  studio: Str,
+  note: Str,
+  wanted: Wanted,
+) -> Suggestions {
+  database.read(request, state => {
+    coach = access.coach_for(state, caller, studio)
+    current = coach.note(state, note).reach
+    symbol = wanted.symbol.map(typed => read_symbol(typed))
+    survey = survey_studio(state, coach, studio, current, symbol)
+    best = if has_current_marks(state, coach, current) { survey.best(wanted.limit) } else { [] }
+    Suggestions { reached: survey.reached, items: best.map(found => view(state, coach, found)) }
+  })
+}
+
+fn read_symbol(typed: Str) -> Text {
+  sound = ipa.parse_sound(typed)
+    else fail error.bad_request("a symbol is one sound, with no stress mark", code: "bad_symbol")
+  sound.text()
+}
+
+// Goes through the pieces in the order of a note's passages.
+fn survey_studio(
+  state: State,
+  coach: Viewer,
+  studio: Str,
+  current: Frozen<Reach>,
+  symbol: Text?,
+) -> Survey {
+  var survey = Survey(current, symbol)
+  for (_, piece) in state.pieces.keys_in(:under(studio)) {
+    sung = coach.piece(state, piece).lyrics
+    if sung.language != current.marks.language() { continue }
+    for line in 1..=sung.lines.size {
+      for place in sung.places(piece, line) { survey.add(place) }
+    }
+  }
+
+  survey
+}
+
+// A note only keeps an earlier release's reading of its marks if they now clash. A revision reads
+// them again, so it would refuse any example that was suggested.
+fn has_current_marks(state: State, coach: Viewer, current: Reach) -> Bool {
+  current.marks.places().all(place => {
+    coach.piece(state, place.spot.piece).lyrics.place_at(place.spot) == place
+  })
+}
+
+fn view(state: State, coach: Viewer, found: Suggestion) -> SuggestionView {
+  Suggestion { spot, gains } = found
+  piece = coach.piece(state, spot.piece)
+  place = piece.lyrics.place_at(spot) else panic("a suggestion is a place in the lyrics")
+  SuggestionView {
+    spot,
+    word: place.word,
+    symbol: place.description.sound.symbol,
+    title: piece.title,
+    text: piece.lyrics.lines[spot.line - 1].text,
+    gains,
+  }
+}
