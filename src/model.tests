@@ -1,4 +1,4 @@
-// Runs generated requests against the server and against a plain model of rules 1 to 6, 10 and 11
+// Runs generated requests against the server and against a plain model of rules 1 to 6 and 10 to 13
 // in NOTES.md. The model shares no code with the server. Its notes are all on a word's last sound.
 import json { Json }
 import server/scenarios { Reply, day, kill, start, wait }
@@ -31,11 +31,16 @@ type Marks = List<Mark> where it.size <= 2
 type Singer = sam | tia
 type Day = Int where 0 <= it < 3
 
+// These sounds only come last in a word, so what's suggested for them stays within the model.
+type Ending = Int where 0 <= it < 4
+const endings: List<Text> = ["k", "s", "ç", "x"]
+
 type Action =
   | post(Mark, Marks, Marks, is_draft: Bool)
   | set_draft(Bool)
   | add_example(Mark)
   | add_exception(Mark)
+  | take_suggestion(Ending)
   | unmark_examples
   | move_examples(kept: List<Bool>, added: Marks)
   | reply(Singer)
@@ -87,6 +92,36 @@ fn World.appears(self, note: Note, mark: Mark) -> Bool {
   mark.song.language == note.language
     and not note.exceptions.has(mark)
     and @fits(note.examples, mark)
+}
+
+fn every_mark() -> List<Mark> {
+  Song.all.flat_map(song => List.filled_by(4, position => Mark { song, position }))
+}
+
+fn World.reached(self, note: Note) -> Int { every_mark().count(mark => @appears(note, mark)) }
+
+data Suggested { spot: Spot, gains: Int }
+data SeenSuggestions is Json { reached: Int, items: List<Suggested> }
+
+fn World.suggestions(self, note: Note, symbol: Str) -> List<Suggested> {
+  var found = List<Suggested>(), descriptions = List<List<Str>>()
+  for mark in every_mark() {
+    wider = Note { ..note, examples: note.examples + [mark] }
+    is_candidate = mark.song.language == note.language
+      and not @appears(note, mark)
+      and @word(mark).ipa.ends_with(symbol)
+      and not note.exceptions.any(exception => @fits(wider.examples, exception))
+    description = @word(note.examples[0]).traits.words().filter(name => {
+      wider.examples.all(example => @word(example).traits.words().has(name))
+    })
+
+    if is_candidate and not descriptions.has(description) {
+      descriptions.push(description)
+      found.push(Suggested { spot: @spot(mark), gains: @reached(wider) - @reached(note) })
+    }
+  }
+
+  found.sorted_by(suggested => -suggested.gains)
 }
 
 fn World.practice_order(self, pupil: Pupil) -> List<Song> {
@@ -213,6 +248,15 @@ fn World.send_revision(edit self, body: Str, change: fn(edit Note)) {
   }
 }
 
+// Compares the latest note's suggestions with the model's, and returns them.
+fn World.expect_suggestions(self, symbol: Str) -> SeenSuggestions? {
+  note = try @notes.last()
+  reply = @studio.get("/notes/{note.id}/suggestions?symbol={symbol.percent_encode()}")
+  seen = json.decode<SeenSuggestions>(reply.body)
+  expect seen == SeenSuggestions { reached: @reached(note), items: @suggestions(note, symbol) }
+  seen
+}
+
 fn World.act(edit self, action: Action) {
   match action {
     :post(posted_on, more, exceptions, is_draft) => {
@@ -225,6 +269,17 @@ fn World.act(edit self, action: Action) {
     :add_example(mark) => @revise("add_examples", @spots([mark]), note => note.examples.push(mark))
     :add_exception(mark) =>
       @revise("add_exceptions", @spots([mark]), note => note.exceptions.push(mark))
+    :take_suggestion(ending) => {
+      before = @expect_suggestions(endings[ending]) else return
+      best = before.items.first() else return
+      @act(
+        :add_example(
+          every_mark().first_where(mark => @spot(mark) == best.spot)
+            else panic("a suggestion is a word's last sound")
+        )
+      )
+      expect @expect_suggestions(endings[ending])?.reached == before.reached + best.gains
+    }
     :unmark_examples => if @notes.last() is some(latest) {
       others = @spots(latest.examples.filter(mark => mark != latest.examples[0]))
       @revise("unmark", others, note => note.examples.truncate(1))
