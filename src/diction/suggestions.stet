@@ -5,6 +5,7 @@
 import ./descriptions { Fields }
 import ./lyrics { Place, Spot }
 import ./reach { Reach }
+import ./tallies { Tally, is_within }
 
 pub data Suggestion { spot: Spot, gains: Int }
 
@@ -42,20 +43,11 @@ fn has_wanted_sound(place: Place, reach: Reach, symbol: Text?) -> Bool {
 // The largest gains come first, and ties go in the order that the places were added.
 pub fn Survey.best(self, limit: Size) -> List<Suggestion> {
   exceptions = @reach.marks.exceptions.map(place => @reach.description.misfits(place.description))
-  var found = List<Suggestion>()
-  for given_up, spot in @first_candidates {
-    if exceptions.any(misfits => is_within(misfits, given_up)) { continue }
-    var gains = 0
-    for misfits, count in @missed {
-      if is_within(misfits, given_up) { gains += count }
-    }
-
-    found.push(Suggestion { spot, gains })
-  }
-
-  found.sort_by(suggestion => -suggestion.gains)
-  found.truncate(limit)
-  found
+  allowed = @first_candidates.keys()
+    .filter(given_up => not exceptions.any(misfits => is_within(misfits, given_up)))
+  gains = tallies.totals(@missed.map((fields, count) => Tally { fields, count }), allowed)
+  allowed
+    .sorted_by(given_up => -gains[given_up])
+    .first_items(limit)
+    .map(given_up => Suggestion { spot: @first_candidates[given_up], gains: gains[given_up] })
 }
-
-fn is_within(part: Fields, whole: Fields) -> Bool { (part & ~whole) == 0 }
