@@ -60,24 +60,6 @@ pub fn Description.fits(self, other: Description) -> Bool {
     and allows(@ends_word, other.ends_word)
 }
 
-// A set of a description's fields, with a bit for each.
-pub type Fields = u64
-
-// Returns the fields that keep this description from fitting `other`. They're the ones that it
-// would have to give up to take that as an example.
-pub fn Description.misfits(self, other: Description) -> Fields {
-  (@sound.misfits(other.sound) << 43)
-    | (@preceded_by.misfits(other.preceded_by) << 25)
-    | (@followed_by.misfits(other.followed_by) << 7)
-    | misfit(@stress, other.stress, 6)
-    | misfit(@is_stressed, other.is_stressed, 5)
-    | misfit(@syllable_part, other.syllable_part, 4)
-    | misfit(@starts_syllable, other.starts_syllable, 3)
-    | misfit(@ends_syllable, other.ends_syllable, 2)
-    | misfit(@starts_word, other.starts_word, 1)
-    | misfit(@ends_word, other.ends_word, 0)
-}
-
 // Returns the narrowest description that fits all of the examples.
 pub fn narrowest(examples: [Description]) -> Description {
   require not examples.is_empty()
@@ -114,7 +96,7 @@ pub proof fn every_field_counts(a: Description, b: Description) {
   claim (a.fits(b) and b.fits(a)) == (a == b)
 }
 
-fn Description.shared_with(self, other: Description) -> Description {
+pub fn Description.shared_with(self, other: Description) -> Description {
   claim result.fits(self) and result.fits(other)
   claim every wide: Description {
     if wide.fits(self) and wide.fits(other) { wide.fits(result) }
@@ -155,28 +137,7 @@ pub fn SoundClass.fits(self, other: SoundClass) -> Bool {
     and allows(@is_syllabic, other.is_syllabic)
 }
 
-fn SoundClass.misfits(self, other: SoundClass) -> Fields {
-  misfit(@symbol, other.symbol, 17)
-    | misfit(@letter, other.letter, 16)
-    | misfit(@kind, other.kind, 15)
-    | misfit(@articulation, other.articulation, 14)
-    | misfit(@manner, other.manner, 13)
-    | misfit(@is_obstruent, other.is_obstruent, 12)
-    | misfit(@is_palatalized, other.is_palatalized, 11)
-    | misfit(@is_aspirated, other.is_aspirated, 10)
-    | misfit(@height, other.height, 9)
-    | misfit(@backness, other.backness, 8)
-    | misfit(@is_rounded, other.is_rounded, 7)
-    | misfit(@is_tense, other.is_tense, 6)
-    | misfit(@is_diphthong, other.is_diphthong, 5)
-    | misfit(@is_voiced, other.is_voiced, 4)
-    | misfit(@is_nasal, other.is_nasal, 3)
-    | misfit(@is_rhotic, other.is_rhotic, 2)
-    | misfit(@is_long, other.is_long, 1)
-    | misfit(@is_syllabic, other.is_syllabic, 0)
-}
-
-fn SoundClass.shared_with(self, other: SoundClass) -> SoundClass {
+pub fn SoundClass.shared_with(self, other: SoundClass) -> SoundClass {
   SoundClass {
     symbol: common(@symbol, other.symbol),
     letter: common(@letter, other.letter),
@@ -199,11 +160,7 @@ fn SoundClass.shared_with(self, other: SoundClass) -> SoundClass {
   }
 }
 
-fn allows<T: Equal>(wanted: T?, found: T?) -> Bool { wanted is none or wanted == found }
-
-fn misfit<T: Equal>(wanted: T?, found: T?, bit: Int) -> Fields {
-  if allows(wanted, found) { 0 } else { 1 << bit }
-}
+pub fn allows<T: Equal>(wanted: T?, found: T?) -> Bool { wanted is none or wanted == found }
 
 fn common<T: Equal + Copy>(a: T?, b: T?) -> T? {
   if a == b { a } else { none }

@@ -39,6 +39,9 @@ fn for_student(
   student: Str,
   wanted: Wanted,
 ) -> Page<Passage> {
+  // Drafts don't belong in a student's passages, even when the coach reads them.
+  claim never uses Viewer.note
+
   now = Clock.now()
   database.read(request, state => {
     viewer = access.viewer_for(state, caller, studio)
@@ -81,8 +84,17 @@ fn published_notes(state: State, viewer: Viewer, studio: Str) -> List<TravelingN
     }
   }
 
-  state.notes.keys_in(:under(studio))
-    .filter_map(((_, id)) => viewer.published_note(state, id).map(note => traveling_note(id, note)))
+  var notes = List<TravelingNote>()
+  ids = state.notes.keys_in(:under(studio)).map(((_, id)) => id)
+  for at, id in ids {
+    invariant every done in ids[..at] {
+      if viewer.published_note(state, done) is some(note) { notes.has(traveling_note(done, note)) }
+    }
+
+    if viewer.published_note(state, id) is some(note) { notes.push(traveling_note(id, note)) }
+  }
+
+  notes
 }
 
 fn traveling_note(id: Str, note: Note) -> TravelingNote {
