@@ -225,15 +225,6 @@ proof fn adds_one_example(
 
   prove after.map(place => place.description)
     == before.map(place => place.description) + [example.description]
-  prove every place in before {
-    description.shared_with(example.description).fits(place.description)
-  } by {
-    descriptions.fitting_is_transitive(
-      description.shared_with(example.description),
-      description,
-      place.description,
-    )
-  }
 }
 
 proof fn counts_add_up(note: Reach, wider: Reach, example: Place, places: [Place]) {
@@ -250,7 +241,6 @@ proof fn counts_add_up(note: Reach, wider: Reach, example: Place, places: [Place
     == places.count(place => note.includes(place)) + gains_of(example, note, places)
 
   if places.last() is some(last) {
-    descriptions.fitting_is_transitive(wider.description, note.description, last.description)
     prove wider.includes(last)
       == (note.includes(last)
         or (is_missed(last, note) and wider.description.fits(last.description)))

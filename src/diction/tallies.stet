@@ -68,10 +68,6 @@ proof fn splits_by_field(tallies: [Tally], field: Fields, set: Fields) {
     == sum_within(lacking, set) + if (set & field) == 0 { 0 } else { sum_within(cleared, set) }
 
   if tallies.last() is some(last) {
-    prove if (set & field) == 0 and (last.fields & field) != 0 {
-      not is_within(last.fields, set)
-    } by bits
-
     prove if (set & field) != 0 {
       is_within(last.fields & ~field, set) == is_within(last.fields, set)
     } by bits
