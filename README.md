@@ -52,6 +52,56 @@ curl -s -X PATCH $api$studio/notes/$note -H "Authorization: Bearer $cora" \
   --json '{"add_exceptions":[{"piece":"'$second'","line":1,"word":4,"sound":3}]}'
 ```
 
+## Shaping a note in private
+
+A note with one example often reaches little more than its own spot. So the coach can post it as a
+draft, mark what the service suggests, and publish it when it reaches the right places. This goes on
+from the commands above.
+
+```sh
+patch() { curl -s -X PATCH "$api$2" -H "Authorization: Bearer $1" --json "$3"; echo; }
+song=$(post $cora $studio/pieces '{"title":"Endings","language":"de",
+  "lines":[{"text":"Tod Lob zog Lied","ipa":"toːt loːp t͡soːk liːt"}]}' | field id)
+ending() { echo '{"piece":"'$song'","line":1,"word":'$1',"sound":3}'; }
+curl -s -X PUT $api$student/pieces/$song -H "Authorization: Bearer $sam"
+
+# 1. She posts a draft on the t that ends "Tod". Sam doesn't see it.
+draft=$studio/notes/$(post $cora $studio/notes \
+  '{"text":"No voice here.","draft":true,"spot":'$(ending 1)'}' | field id)
+
+# 2. It reaches 1 place. The t that starts "Tod" would gain 3, "nicht" 2 and "Lied" 1. To take the
+#    note to another sound, she names it: the p of "Lob" would gain 2, since it brings in "zog".
+get $cora $draft/suggestions
+get $cora "$draft/suggestions?symbol=p"
+
+# 3. She marks "Lob" as an example and "Lied" as an exception, and asks again. It reaches 3 places.
+patch $cora $draft '{"add_examples":['$(ending 2)'],"add_exceptions":['$(ending 4)']}'
+get $cora $draft/suggestions
+get $cora $draft/passages
+
+# 4. She publishes it, and Sam sees it.
+patch $cora $draft '{"draft":false}'
+get $sam $student/passages
+```
+
+**Suggestions** are `{reached, items}`, where `reached` counts the places in the studio that have
+the note. An item is `{spot, word, symbol, title, text, gains}`, and `gains` is how many more places
+the note would reach with that spot as an example.
+- A place is suggested if it's in the note's language, the note doesn't appear there, and it
+  wouldn't bring in an exception. Its own sound has to fit the description's `sound`, or with
+  `?symbol=`, to be that symbol. A symbol that isn't one sound with no stress mark gets 400
+  `bad_symbol`.
+- Places that would give the same description are one suggestion, at the first of them.
+- The largest `gains` comes first, and ties go in the order of the note's passages. `?limit=` keeps
+  the top 1 to 200, or 50 by default. There's no cursor.
+- Each request reads all of the studio's lyrics in that language. That takes a second or two for 200
+  full pieces. The worst that was tried, with 1,000, took 6 s and 400 MB.
+
+**A draft** is in no student's passages, even when the coach reads them, and is otherwise like any
+note to her. A student who replies to one gets 404, as if it didn't exist, and the coach gets 409
+`draft`. A published note can become a draft again, and keeps its replies. A new note is published
+unless `draft` is true, and a revision that leaves `draft` out doesn't change it.
+
 ## Lyrics, spots and descriptions
 
 A line has its `text` and its `ipa`, with the same number of words, separated by spaces. In the IPA:
@@ -106,10 +156,11 @@ These are under `/studios/:studio`:
 | `GET /pieces`, `GET /pieces/:piece` | coach, students | |
 | `POST /pieces`, `PUT /pieces/:piece` | coach | `{title, language, lines}` |
 | `DELETE /pieces/:piece` | coach | |
-| `POST /notes` | coach | `{text, spot, examples?, exceptions?}` |
-| `PATCH /notes/:note` | coach | `{text?, unmark?, add_examples?, add_exceptions?}` |
+| `POST /notes` | coach | `{text, spot, examples?, exceptions?, draft?}` |
+| `PATCH /notes/:note` | coach | `{text?, unmark?, add_examples?, add_exceptions?, draft?}` |
 | `GET /notes`, and `GET`, `DELETE /notes/:note` | coach | |
 | `GET /notes/:note/passages` | coach | |
+| `GET /notes/:note/suggestions` | coach | |
 | `GET /replies` | coach | |
 | `DELETE /replies/:reply` | coach, that student | |
 
@@ -153,6 +204,14 @@ The numbers are those of the rules in NOTES.md.
 - A stored reply is only handed to its student or the studio's coach. Anyone else who asks for it by
   its id, or asks for a list that isn't their own, gets the same refusal whether or not it exists
   (7).
+- A stored draft is only handed to the studio's coach. The notes that are gathered for a student's
+  passages are all of the published ones, and no draft (5, 11).
+- Among the places that are surveyed, `reached` and each `gains` are exact, and the largest gains
+  come first. A suggestion is a candidate, and the first to give its description. One is only left
+  out if the list is full of others that gain at least as much (12, 13).
+- With a suggestion as one more example, a note's marks don't clash, and it reaches `gains` more
+  places. This supposes that its description is the narrowest, as it is when a note is made, and
+  that the lyrics still have its exceptions (12).
 - Where there's a coach code, opening a studio is approved just when that code is given (8).
 - The server answers no request until its update of an earlier release's notes has run.
 
@@ -164,8 +223,8 @@ or that a list of replies is complete.
 
 **Checked on every save,** and not proved: who may change each row, that a repertoire has only its
 studio's pieces, that it lists each of them once and has all of its programs' pieces, that lyrics
-don't change under a mark, that a note keeps its language, and a studio's quotas. The proof about
-pages relies on no piece being listed twice.
+don't change under a mark, that a note keeps its language, that a draft gets no new reply, and a
+studio's quotas. The proof about pages relies on no piece being listed twice.
 
 **Only tested:**
 - Reading IPA, pairing it with the written words, finding forgotten dots, and telling onset, nucleus
@@ -174,9 +233,14 @@ pages relies on no piece being listed twice.
   That list was written by hand, and no phonetician has checked it.
 - That a clash names no needless example, and the order within a program or between two
   performances at the same time.
-- The routes, which src/model.tests compares with a plain model of rules 1 to 6 and 10. That
-  includes keeping a revised note's replies and the order of its examples. Other tests cover limits,
-  simultaneous requests and crashes.
+- The routes, which src/model.tests compares with a plain model of rules 1 to 6 and 10 to 13.
+  That includes keeping a revised note's replies and the order of its examples. Other tests cover
+  limits, simultaneous requests and crashes.
+- That a survey is given every place in the studio in the order of the passages, that ties keep that
+  order, that no suggestion is listed twice, and reading `symbol`. test/run.stet checks the gains
+  with 1,000 pieces, and the time with 200.
+- That no request lets a student tell that there's a draft, apart from one that they saw while it
+  was published (11).
 - Reading `COACH_CODE`, `HOST` and `HOSTS`, and that the code stays out of responses and the log.
 - That a cursor is refused once the order or its piece's lyrics have changed (9), and how large a
   page can be.

@@ -17,6 +17,8 @@
 //   the coach, and those in routes/passages.stet leave it out of a student's pages whoever reads
 //   them.
 // - A draft gets a reply. `State.rules` refuses to save that.
+// - A suggestion is refused as an example, has the wrong gains, or is left out. The claims in
+//   diction/suggestions.stet rule that out, and a note whose marks are out of date gets none.
 // - Someone opens a studio without the coach code. A `Studio` is only made with an `Approval`, and
 //   the claims in approval.stet say who gets one.
 

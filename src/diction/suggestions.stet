@@ -15,6 +15,7 @@ pub type Survey {
   reach: Frozen<Reach>,
   symbol: Text?,
   pub readonly reached: Int = 0,
+  // For each set of misfits, how many places have it, and the first that could be suggested.
   missed: Map<Fields, Int> = Map(),
   first_candidates: Map<Fields, Spot> = Map(),
   seen: ProofOnly<List<Place>> = proof_only([]),
@@ -171,6 +172,7 @@ fn largest(sets: [Fields], gains: Map<Fields, Int>, limit: Size) -> List<Fields>
 }
 
 // A suggestion is accepted as an example, and the note then reaches exactly its gains more places.
+// It supposes that the note came from `reach.find`, and that the lyrics still have its exceptions.
 pub proof fn keeps_its_promise(note: Reach, example: Place, places: [Place], marks: Marks) {
   require is_narrowest(note.description, note.marks.examples.map(place => place.description))
   require marks.examples == note.marks.examples + [example]
