@@ -95,7 +95,7 @@ the note would reach with that spot as an example.
 - The largest `gains` comes first, and ties go in the order of the note's passages. `?limit=` keeps
   the top 1 to 200, or 50 by default. There's no cursor.
 - Each request reads all of the studio's lyrics in that language. That takes a second or two for 200
-  full pieces. The worst that was tried, with 1,000, took 6 s and 400 MB.
+  full pieces. The worst that was tried, with 1,000, took 8 s and 400 MB.
 
 **A draft** is in no student's passages, even when the coach reads them, and is otherwise like any
 note to her. A student who replies to one gets 404, as if it didn't exist, and the coach gets 409

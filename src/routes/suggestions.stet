@@ -13,7 +13,7 @@ import ./paging { PageSize }
 
 pub fn add_routes(edit router: http.Router<Text>) {
   // The counts have to be exact, so a survey isn't cut short when the server is busy. One of 1,000
-  // full pieces, with every kind of mark on their sounds, takes about 6 s and 400 MB.
+  // full pieces, with every kind of mark on their sounds, takes up to 8 s and 400 MB.
   router.with(http.Options { slow: :finish, time_limit: 2m, memory: 1 << 30 }, group => {
     group.read("GET /studios/:studio/notes/:note/suggestions", list)
   })
