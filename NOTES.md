@@ -1,7 +1,10 @@
 # Notes
 
 ## Open questions
-None.
+- What should a student's reply show once its note has gone back to being a draft? The ticket on
+  `note_text` asks for the note's current text, but rule 11 keeps a draft's text from students. For
+  now the rule wins: the student still gets the reply, with a null `note_text`, until the note is
+  published again. The coach gets the text in either list.
 
 ## Rules that must always hold
 1. A note never appears at a spot that I marked as an exception.
@@ -21,6 +24,8 @@ None.
     accepted, and the note reaches exactly `gains` more places.
 13. A place that could be suggested is only left out by `limit`, or because an earlier one gives the
     same description.
+14. A listed reply never has another note's text, a wording that the coach has since replaced, or
+    another student's name.
 
 ## Other rules
 - A member can have one studio, and can study in any number of other people's.
@@ -65,11 +70,16 @@ None.
 - A page of passages ends once it has reached 1 MB, whatever its `limit`.
 - The coach can write in a student's replies, and either of the two can delete one. They're listed
   newest first. A student can still reply to a note that no longer reaches their pieces.
+- A reply shows its note's text even if that note reaches none of the student's pieces. Rule 5 is
+  about passages.
+- A page of replies ends once the replies themselves take about 1 MB, whatever its `limit`. Their
+  `note_text` and `student_name` don't count toward that.
 - A reply to a draft is refused for that reason, even if its thread is full.
 - Replies are deleted with their note, or when their student leaves. A coach who closes her account
   deletes her whole studio.
 - A write that's repeated with its `idempotency-key` gets its first response, so an author can get
-  their own reply back after it has been deleted.
+  their own reply back after it has been deleted. Its `note_text` is the wording that was published
+  when they posted it, even if the note has since been reworded, made a draft or deleted.
 - A studio can have 200 students, 200 open invitations, 1,000 pieces and 1,000 notes.
 - A piece can have 500 lines of 300 characters, and 5,000 sounds. A request can have 128 KiB.
 - A note can have 50 marks. A note or a reply can have 2,000 characters, and a title 200.
