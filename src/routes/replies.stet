@@ -3,8 +3,9 @@ import error
 import json { Json }
 import server/http { Request, Response, SignedIn }
 import server/private_rows { Private }
+import server/store
 import server/verbs { Verbs }
-import /src/access
+import /src/access { Viewer }
 import /src/state { database, Message, Reply, State }
 import ./paging { Page, Wanted }
 
@@ -19,14 +20,23 @@ pub data ReplyView is Json {
   id: Text,
   note: Text,
   student: Text,
+  student_name: Text,
   author: Text,
   text: Text,
   sent_at: Moment,
 }
 
-fn reply_view(id: Str, reply: Reply) -> ReplyView {
+fn reply_view(state: State, viewer: Viewer, id: Str, reply: Reply) -> ReplyView {
   Reply { note, student, author, text, sent_at } = reply
-  ReplyView { id, note, student, author, text, sent_at }
+  student_name = viewer.student(state, student).name
+  ReplyView { id, note, student, student_name, author, text, sent_at }
+}
+
+// The store ends a page early if its items are large. So a page is cut from the bare replies, and
+// what they're shown with can't shorten it.
+fn page_view(state: State, viewer: Viewer, page: store.Page<(Text, Reply)>) -> Page<ReplyView> {
+  items = page.items.map(((id, reply)) => reply_view(state, viewer, id, reply))
+  Page { items, next: page.next }
 }
 
 // Each student is counted apart, so that a refusal says nothing about anyone else's replies.
@@ -63,7 +73,7 @@ fn create(
     reply = Reply { note: new.note, student, author: tx.user_id, text: new.text, sent_at: tx.now }
     id = tx.new_id()
     state.replies.insert(viewer.key(id), Private(studio, reply))
-    http.json_of(201, reply_view(id, reply))
+    http.json_of(201, reply_view(state, viewer, id, reply))
   })
 }
 
@@ -94,11 +104,11 @@ pub fn student_page(
   page = rows.page(wanted.from, wanted.limit, ((_, id), _) => {
     reply = viewer.reply(state, id)
     prove caller.id == reply.student or caller.id == studio
-    reply_view(id, reply)
+    (copy id, reply)
   })
 
-  prove every item in page.items { caller.id == item.student or caller.id == studio }
-  paging.reply(page)
+  prove every item in page.items { caller.id == item.1.student or caller.id == studio }
+  page_view(state, viewer, page)
 }
 
 fn for_coach(
@@ -120,9 +130,8 @@ pub fn coach_page(
 
   coach = access.coach_for(state, caller, studio)
   rows = state.replies.all().under(studio).reversed()
-  paging.reply(rows.page(wanted.from, wanted.limit, ((_, id), _) => {
-    reply_view(id, coach.reply(state, id))
-  }))
+  page = rows.page(wanted.from, wanted.limit, ((_, id), _) => (copy id, coach.reply(state, id)))
+  page_view(state, coach, page)
 }
 
 fn delete(caller: SignedIn<Text>, request: Request, studio: Str, reply: Str) -> Response {

@@ -32,6 +32,62 @@ test "a student and the coach see their replies, and another student doesn't" {
   })
 }
 
+// Two students with the same piece, which has a note on the ç of "ich" and one on the t of "nicht".
+data Lesson { studio: Studio, sam: Student, tia: Student, song: Text, forward: Text, release: Text }
+
+fn open_lesson() -> Lesson {
+  studio = open_studio("cora")
+  (sam, tia) = (studio.enroll("sam"), studio.enroll("tia"))
+  song = studio.add_piece("Lied", ["ich nicht = ʔɪç nɪçt"])
+  for student in [sam, tia] { student.learn(song) }
+  forward = studio.add_note("Keep it forward.", [spot(song, 1, 3)]).text_at("id")
+  release = studio.add_note("Release the t.", [spot(song, 2, 4)]).text_at("id")
+  Lesson { studio, sam, tia, song, forward, release }
+}
+
+// Follows a list to its end.
+fn listed(reader: TestClient, owner_path: Str, limit: Int = 50) -> List<ReplyView> {
+  var items = List<ReplyView>(), next: Text? = ""
+  while next is some(cursor) {
+    sent = reader.get("{owner_path}/replies?limit={limit}&from={cursor}")
+    page = json.decode<Page<ReplyView>>(sent.body)
+    expect page.items.size == limit or page.next is none
+    items.extend(page.items)
+    next = page.next
+  }
+
+  items
+}
+
+test "a reply is shown in the same way when it's posted and in both lists" {
+  with_server(() => {
+    Lesson { studio, sam, forward, .. } = open_lesson()
+    posted = sam.client.post("{sam.path}/replies", reply_json(forward, "I lose it."))
+    expect posted.status() == 201 and posted.text_at("text") == "I lose it."
+    expect posted.text_at("student_name") == "sam"
+    for list in [studio.get("/replies"), sam.client.get("{sam.path}/replies")] {
+      expect list.int_at("items.size") == 1 and list.json_at("items.0") == posted.body
+    }
+  })
+}
+
+test "each reply is shown with its own thread, even if the coach wrote it" {
+  with_server(() => {
+    Lesson { studio, sam, tia, forward, release, .. } = open_lesson()
+    expect tia.client.post("{tia.path}/replies", reply_json(release, "How?")).status() == 201
+    expect sam.client.post("{sam.path}/replies", reply_json(forward, "I lose it.")).status() == 201
+    answer = studio.coach.post("{tia.path}/replies", reply_json(release, "Gently."))
+
+    all = listed(studio.coach, studio.path)
+    expect all.map(item => item.student_name) == ["tia", "sam", "tia"]
+    expect all[0] == json.decode<ReplyView>(answer.body)
+    expect "/studios/{all[0].author}" == studio.path
+    expect listed(studio.coach, studio.path, limit: 1) == all
+    expect listed(tia.client, tia.path) == [all[0], all[2]]
+    expect listed(sam.client, sam.path) == [all[1]]
+  })
+}
+
 // Each outsider has a run of their own, since the requests grow quickly with the ids in a scene.
 fn expect_hidden_from(make_outsider: fn(Studio, Student) -> TestClient) {
   two_worlds.run(with_server, worlds => {
