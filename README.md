@@ -102,6 +102,18 @@ note to her. A student who replies to one gets 404, as if it didn't exist, and t
 `draft`. A published note can become a draft again, and keeps its replies. A new note is published
 unless `draft` is true, and a revision that leaves `draft` out doesn't change it.
 
+## Replies
+
+A reply is `{id, note, note_text, student, student_name, author, text, sent_at}`, in the coach's
+list, in a student's list and in the answer to posting one.
+- `note_text` is the whole text of its note, as the coach has it now, whether or not the note still
+  reaches that student's pieces. While the note is a draft again, it's null for the student, and the
+  coach still gets it in either list.
+- `student_name` is the name of the student whose thread it's in, even if the coach is its `author`.
+
+A post that's repeated with its `idempotency-key` gets its first response, with the wording that the
+note had then.
+
 ## Lyrics, spots and descriptions
 
 A line has its `text` and its `ipa`, with the same number of words, separated by spaces. In the IPA:

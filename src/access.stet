@@ -66,6 +66,11 @@ pub fn Viewer.published_note(self, state: State, id: Str) -> Note? {
   if found.is_draft { none } else { found }
 }
 
+// A note keeps its replies when it goes back to being a draft, but only the coach gets its text.
+pub fn Viewer.note_text(self, state: State, id: Str) -> Text? {
+  if @is_coach() { @note(state, id).text } else { @published_note(state, id)?.text }
+}
+
 // To a student, the other students don't exist.
 pub fn Viewer.student(self, state: State, id: Str) -> Student {
   claim if succeeds { @id == id or @id == @reader.owner }

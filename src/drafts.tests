@@ -92,6 +92,44 @@ test "a note that goes back to being a draft keeps its replies, and takes no mor
   })
 }
 
+test "a reply only shows the coach its note's text while that's a draft" {
+  with_server(() => {
+    Lieder { studio, sam, a, .. } = open_lieder()
+    note = studio.add_note("Not ʃ", [spot(a, 1, 3)]).text_at("id")
+    (path, body) = ("{sam.path}/replies", reply_json(note, "It's hard"))
+    sender = sam.client.with_header("idempotency-key", "a")
+    posted = sender.post(path, body)
+
+    expect studio.revise(note, `{"draft":true,"text":"Unfinished"}`).status() == 200
+    expect sam.client.get(path).json_at("items.0") == posted.body.replace(`"Not ʃ"`, "null")
+    expect sender.post(path, body).body == posted.body
+    for list in [studio.get("/replies"), studio.coach.get(path)] {
+      expect list.text_at("items.0.note_text") == "Unfinished"
+    }
+
+    expect studio.revise(note, `{"draft":false}`).status() == 200
+    expect sam.client.get(path).text_at("items.0.note_text") == "Unfinished"
+  })
+}
+
+test "a list that is read as its note becomes a draft never has the draft's wording" {
+  with_server(() => {
+    Lieder { studio, sam, a, .. } = open_lieder()
+    note = studio.add_note("Not ʃ", [spot(a, 1, 3)]).text_at("id")
+    (path, body) = ("{sam.path}/replies", reply_json(note, "It's hard"))
+    expect sam.client.post(path, body).status() == 201
+    sent = simulate(only: [], () => tasks.map_index(3, i => match i {
+      0 => sam.client.get(path)
+      1 => sam.client.post(path, body)
+      else => studio.revise(note, `{"draft":true,"text":"Unfinished"}`)
+    }))
+
+    expect sent[0].json_at("items.0.note_text") is `"Not ʃ"` | "null"
+    expect not sent[0].contains("Unfinished") and not sent[1].contains("Unfinished")
+    expect sent[2].status() == 200
+  })
+}
+
 test "a draft's full thread doesn't give it away, and its replies can be deleted" {
   with_server(() => {
     Lieder { studio, sam, a, .. } = open_lieder()

@@ -8,18 +8,19 @@ import ./diction/lyrics { Lyrics, Place, stored_line }
 import ./diction/reach { Marks }
 import ./main
 import ./scenes { Student, open_studio, piece_json, spot }
-import ./state { InStudio, Note, Piece, State, database, set_phonetics_version }
+import ./state { InStudio, Note, Piece, Reply, State, database, set_phonetics_version }
 
 with scenarios
 
 // Stands for an earlier release, which makes a change as the coach, given her first piece's key.
-fn earlier_release(change: pure fn(edit State, InStudio)) -> u8 {
+// With `by_student`, it's her first student who makes it.
+fn earlier_release(change: pure fn(edit State, InStudio), by_student: Bool = false) -> u8 {
   opened = database.open() catch e { panic("{e}") }
   operator = opened.operator()
   with saved_state.Store = take opened {
     database.change(rules.no_caller(), (state, tx) => {
       key = state.pieces.all().keys()[0]
-      tx.act_for(operator, key.0)
+      tx.act_for(operator, if by_student { state.students.all().keys()[0].1 } else { key.0 })
       change(edit state, key)
     }) catch e {
       panic("{e}")
@@ -114,4 +115,30 @@ test "a line that was stored with a forgotten dot can be read, and keeps its not
     expect studio.get("/notes/old").text_at("examples.0.symbol") == "ə"
     expect noted_for(sam) == [Noted { spot: spot(song, 1, 5), notes: ["old"] }]
   })
+}
+
+// This is all that was stored of a reply before it was shown with its note's text and a name.
+fn add_bare_reply(edit state: State, key: InStudio) {
+  (note, student) = (state.notes.all().keys()[0].1, state.students.all().keys()[0].1)
+  reply = Reply { note, student, author: student, text: "I lose it.", sent_at: Moment.epoch() }
+  state.replies.put((key.0, "old"), Private(key.0, reply))
+}
+
+test "a reply from an earlier release is shown with its note's text and its student's name" {
+  scenarios.run(
+    main.main,
+    other_programs: _ => earlier_release(add_bare_reply, by_student: true),
+    () => {
+      studio = open_studio("cora")
+      sam = studio.enroll("sam")
+      song = studio.add_piece("Lied", ["ich nicht = ʔɪç nɪçt"])
+      expect studio.add_note("Keep it forward.", [spot(song, 1, 3)]).status() == 201
+
+      restart_on_old_data()
+      for list in [studio.get("/replies"), sam.client.get("{sam.path}/replies")] {
+        expect list.text_at("items.0.note_text") == "Keep it forward."
+        expect list.text_at("items.0.student_name") == "sam"
+      }
+    },
+  )
 }

@@ -16,9 +16,10 @@ pub fn add_routes(edit router: http.Router<Text>) {
   router.write("DELETE /studios/:studio/replies/:reply", delete)
 }
 
-pub data ReplyView is Json {
+pub data ReplyView {
   id: Text,
   note: Text,
+  note_text: Text?,
   student: Text,
   student_name: Text,
   author: Text,
@@ -26,10 +27,13 @@ pub data ReplyView is Json {
   sent_at: Moment,
 }
 
+pub ReplyView is Json { writes_null = true }
+
 fn reply_view(state: State, viewer: Viewer, id: Str, reply: Reply) -> ReplyView {
   Reply { note, student, author, text, sent_at } = reply
+  note_text = viewer.note_text(state, note)
   student_name = viewer.student(state, student).name
-  ReplyView { id, note, student, student_name, author, text, sent_at }
+  ReplyView { id, note, note_text, student, student_name, author, text, sent_at }
 }
 
 // The store ends a page early if its items are large. So a page is cut from the bare replies, and

@@ -1,6 +1,7 @@
 import tasks
-import server/scenarios { TestClient, anonymous }
+import server/scenarios { TestClient, anonymous, kill, start }
 import server/two_worlds
+import /src/diction/lyrics { Spot }
 import /src/scenes { Student, Studio, open_studio, piece_json, reply_json, spot, with_server }
 
 with scenarios
@@ -64,6 +65,7 @@ test "a reply is shown in the same way when it's posted and in both lists" {
     Lesson { studio, sam, forward, .. } = open_lesson()
     posted = sam.client.post("{sam.path}/replies", reply_json(forward, "I lose it."))
     expect posted.status() == 201 and posted.text_at("text") == "I lose it."
+    expect posted.text_at("note_text") == "Keep it forward."
     expect posted.text_at("student_name") == "sam"
     for list in [studio.get("/replies"), sam.client.get("{sam.path}/replies")] {
       expect list.int_at("items.size") == 1 and list.json_at("items.0") == posted.body
@@ -80,11 +82,83 @@ test "each reply is shown with its own thread, even if the coach wrote it" {
 
     all = listed(studio.coach, studio.path)
     expect all.map(item => item.student_name) == ["tia", "sam", "tia"]
+    expect all.map(item => item.note_text)
+      == ["Release the t.", "Keep it forward.", "Release the t."]
     expect all[0] == json.decode<ReplyView>(answer.body)
     expect "/studios/{all[0].author}" == studio.path
     expect listed(studio.coach, studio.path, limit: 1) == all
     expect listed(tia.client, tia.path) == [all[0], all[2]]
     expect listed(sam.client, sam.path) == [all[1]]
+  })
+}
+
+test "a reply shows its note's latest wording, and not one that was refused" {
+  with_server(() => {
+    Lesson { studio, sam, song, forward, .. } = open_lesson()
+    posted = sam.client.post("{sam.path}/replies", reply_json(forward, "I lose it."))
+    shown = ReplyView {
+      ..json.decode<ReplyView>(posted.body),
+      note_text: "Think of the h in huge.",
+    }
+
+    expect studio.revise(forward, `{"text":"Think of the h in huge."}`).status() == 200
+    expect_only_reply(studio, sam, shown)
+
+    ich: List<Spot> = [spot(song, 1, 3)]
+    clashing = json.object().put("text", "Smile.").put("add_exceptions", ich).finish()
+    refused = studio.revise(forward, clashing)
+    expect refused.status() == 409 and refused.text_at("error") == "clash"
+    expect_only_reply(studio, sam, shown)
+
+    kill()
+    start([])
+    expect_only_reply(studio, sam, shown)
+  })
+}
+
+fn expect_only_reply(studio: Studio, student: Student, reply: ReplyView) {
+  expect listed(studio.coach, studio.path) == [reply]
+  expect listed(student.client, student.path) == [reply]
+}
+
+test "a reply shows its note's text after the piece is dropped" {
+  with_server(() => {
+    Lesson { sam, song, forward, .. } = open_lesson()
+    expect sam.client.post("{sam.path}/replies", reply_json(forward, "I lose it.")).status() == 201
+    expect sam.client.delete("{sam.path}/pieces/{song}").status() == 204
+    expect sam.client.get("{sam.path}/passages").int_at("items.size") == 0
+    expect listed(sam.client, sam.path).map(item => item.note_text) == ["Keep it forward."]
+  })
+}
+
+test "a repeated post keeps the first wording, while the list has the new one" {
+  with_server(() => {
+    Lesson { studio, sam, forward, .. } = open_lesson()
+    (sender, body) = (sam.client.with_header("idempotency-key", "a"), reply_json(forward, "Hm"))
+    first = sender.post("{sam.path}/replies", body)
+    expect studio.revise(forward, `{"text":"Smile."}`).status() == 200
+
+    repeat = sender.post("{sam.path}/replies", body)
+    expect repeat.status() == 201 and repeat.body == first.body
+    expect repeat.text_at("note_text") == "Keep it forward."
+    expect listed(sam.client, sam.path).map(item => item.note_text) == ["Smile."]
+  })
+}
+
+test "a long note is shown whole, and doesn't shorten a page" {
+  with_server(() => {
+    Lesson { studio, sam, song, .. } = open_lesson()
+    longest = "𝄞".repeat(2_000)
+    for _ in 0..5 {
+      body = reply_json(studio.add_note(longest, [spot(song, 1, 3)]).text_at("id"), "Hm")
+      for _ in 0..41 {
+        expect sam.client.post("{sam.path}/replies", body).status() == 201
+      }
+    }
+
+    all = listed(studio.coach, studio.path, limit: 200)
+    expect all.size == 205 and all.all(item => item.note_text == longest)
+    expect listed(sam.client, sam.path, limit: 200) == all
   })
 }
 
