@@ -1,4 +1,4 @@
-// Runs generated requests against the server and against a plain model of rules 1 to 6 and 10 to 13
+// Runs generated requests against the server and against a plain model of rules 1 to 6 and 10 to 14
 // in NOTES.md. The model shares no code with the server. Its notes are all on a word's last sound.
 import json { Json }
 import server/scenarios { Reply, day, kill, start, wait }
@@ -43,7 +43,7 @@ type Action =
   | take_suggestion(Ending)
   | unmark_examples
   | move_examples(kept: List<Bool>, added: Marks)
-  | reply(Singer)
+  | reply(Singer, by_coach: Bool)
   | reword
   | delete_note
   | replace_word(Mark, Word)
@@ -63,9 +63,9 @@ data Note {
   examples: List<Mark>,
   exceptions: List<Mark>,
   is_draft: Bool,
-  replies: List<Text> = [],
 }
 
+data Remark { id: Text, note: Text, singer: Singer }
 data Concert { id: Text, day: Int, program: List<Song> }
 data Pupil { student: Student, songs: List<Song> = [], concerts: List<Concert> = [] }
 
@@ -75,6 +75,7 @@ type World {
   words: List<List<Word>>,
   pupils: List<Pupil>,
   notes: List<Note> = [],
+  replies: List<Remark> = [],
   today: Int = 0,
 }
 
@@ -177,12 +178,25 @@ fn seen_by(student: Student) -> List<Sighting> {
   seen
 }
 
-data SeenReply { id: Text }
+data SeenReply is Json { id: Text, note_text: Text?, student_name: Text }
 data SeenReplies is Json { items: List<SeenReply> }
 
+fn World.shown(self, reply: Remark, to_coach: Bool) -> SeenReply {
+  note = @notes.first_where(it => it.id == reply.note) else panic("a reply goes with its note")
+  note_text: Text? = if note.is_draft and not to_coach { none } else { note.text }
+  SeenReply { id: reply.id, note_text, student_name: reply.singer.name }
+}
+
 fn World.expect_replies(self) {
-  listed = json.decode<SeenReplies>(@studio.get("/replies").body).items.map(reply => reply.id)
-  expect listed.sorted() == @notes.flat_map(note => note.replies).sorted()
+  newest_first = @replies.reversed()
+  expect json.decode<SeenReplies>(@studio.get("/replies").body).items
+    == newest_first.map(reply => @shown(reply, to_coach: true))
+  for singer in Singer.all {
+    student = @pupils[Int(singer)].student
+    own = newest_first.filter(reply => reply.singer == singer)
+    expect json.decode<SeenReplies>(student.client.get("{student.path}/replies").body).items
+      == own.map(reply => @shown(reply, to_coach: false))
+  }
 }
 
 fn World.spot(self, mark: Mark) -> Spot {
@@ -295,15 +309,21 @@ fn World.act(edit self, action: Action) {
         note.examples = note.examples.filter(mark => not unmarked.has(mark)) + added
       })
     }
-    :reply(singer) => if edit @notes.last() is some(latest) {
+    :reply(singer, by_coach) => if @notes.last() is some(latest) {
       student = @pupils[Int(singer)].student
-      posted = student.client.post("{student.path}/replies", reply_json(latest.id, "Hm"))
-      expect posted.status() == if latest.is_draft { 404 } else { 201 }
-      if not latest.is_draft { latest.replies.push(posted.text_at("id")) }
+      (author, refusal) = if by_coach { (@studio.coach, 409) } else { (student.client, 404) }
+      posted = author.post("{student.path}/replies", reply_json(latest.id, "Hm"))
+      expect posted.status() == if latest.is_draft { refusal } else { 201 }
+      if latest.is_draft { return }
+      reply = Remark { id: posted.text_at("id"), note: latest.id, singer }
+      expect json.decode<SeenReply>(posted.body) == @shown(reply, by_coach)
+      @replies.push(reply)
     }
     :reword => @revise<Text>("text", "Reworded", note => note.text = "Reworded")
     :delete_note => if not @notes.is_empty() {
-      expect @studio.coach.delete("{@studio.path}/notes/{@notes.remove(0).id}").status() == 204
+      oldest = @notes.remove(0)
+      expect @studio.coach.delete("{@studio.path}/notes/{oldest.id}").status() == 204
+      @replies.retain(reply => reply.note != oldest.id)
     }
     :replace_word(mark, word) => {
       var words = copy @words[Int(mark.song)]
@@ -370,7 +390,7 @@ fn new_world() -> World {
   for song in Song.all { world.act(:learn(:sam, song)) }
   (tod, lied) = (Mark { song: :first, position: 0 }, Mark { song: :second, position: 3 })
   world.act(:post(tod, [lied], [Mark { song: :first, position: 1 }], is_draft: false))
-  world.act(:reply(:sam))
+  world.act(:reply(:sam, by_coach: false))
   world
 }
 
