@@ -218,6 +218,8 @@ The numbers are those of the rules in NOTES.md.
   (7).
 - A stored draft is only handed to the studio's coach. The notes that are gathered for a student's
   passages are all of the published ones, and no draft (5, 11).
+- A listed reply has the stored text of the note that it names, and the stored name of the student
+  that it names. If that note is a draft, only the coach gets its text (11, 14).
 - Among the places that are surveyed, `reached` and each `gains` are exact, and the largest gains
   come first. A suggestion is a candidate, and the first to give its description. One is only left
   out if the list is full of others that gain at least as much (12, 13).
@@ -231,7 +233,7 @@ The numbers are those of the rules in NOTES.md.
 panics or timing. They start after the IPA has been read, and take each sound's classes as given.
 They end before the handlers, so it isn't proved that a route passes on the right caller, marks,
 pieces and time, or sends all that it gets back. Nor is it proved that a fair request is accepted,
-or that a list of replies is complete.
+or that a list of replies is complete and in order.
 
 **Checked on every save,** and not proved: who may change each row, that a repertoire has only its
 studio's pieces, that it lists each of them once and has all of its programs' pieces, that lyrics
@@ -245,9 +247,9 @@ studio's quotas. The proof about pages relies on no piece being listed twice.
   That list was written by hand, and no phonetician has checked it.
 - That a clash names no needless example, and the order within a program or between two
   performances at the same time.
-- The routes, which src/model.tests compares with a plain model of rules 1 to 6 and 10 to 13.
-  That includes keeping a revised note's replies and the order of its examples. Other tests cover
-  limits, simultaneous requests and crashes.
+- The routes, which src/model.tests compares with a plain model of rules 1 to 6 and 10 to 14.
+  That includes keeping a revised note's replies and the order of its examples, and which replies
+  each list has. Other tests cover limits, simultaneous requests and crashes.
 - That a survey is given every place in the studio in the order of the passages, that ties keep that
   order, that no suggestion is listed twice, and reading `symbol`. test/run.stet checks the gains
   with 1,000 pieces, and the time with 200.

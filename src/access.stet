@@ -30,6 +30,9 @@ pub fn coach_for(state: State, caller: SignedIn<Text>, studio: Str) -> Viewer {
   viewer
 }
 
+pub spec fn Viewer.studio_id(self) -> Text { @reader.owner }
+pub spec fn Viewer.caller_id(self) -> Text { @id }
+
 fn Viewer.is_coach(self) -> Bool { @id == @reader.owner }
 
 fn Viewer.may_see_student(self, student: Str) -> Bool { @is_coach() or @id == student }
@@ -68,6 +71,15 @@ pub fn Viewer.published_note(self, state: State, id: Str) -> Note? {
 
 // A note keeps its replies when it goes back to being a draft, but only the coach gets its text.
 pub fn Viewer.note_text(self, state: State, id: Str) -> Text? {
+  claim if state.notes.row((@reader.owner, id))?.read(@reader) is some(stored) {
+    succeeds
+      and if stored.is_draft and @id != @reader.owner {
+        result is none
+      } else {
+        result == stored.text
+      }
+  }
+
   if @is_coach() { @note(state, id).text } else { @published_note(state, id)?.text }
 }
 

@@ -16,6 +16,8 @@
 // - A student sees a draft, or where it would appear. The claims in access.stet only hand one to
 //   the coach, and those in routes/passages.stet leave it out of a student's pages whoever reads
 //   them. A reply gets its note's text from `Viewer.note_text`, which withholds a draft's.
+// - A listed reply has another note's text, an old wording or another student's name. Those aren't
+//   stored with it, and the claims in routes/replies.stet compare them with the rows that it names.
 // - A draft gets a reply. `State.rules` refuses to save that.
 // - A suggestion is refused as an example, has the wrong gains, or is left out. The claims in
 //   diction/suggestions.stet rule that out, and a note whose marks are out of date gets none.

@@ -29,7 +29,22 @@ pub data ReplyView {
 
 pub ReplyView is Json { writes_null = true }
 
+// Whether the item has what's stored now for its own note and its own student. Only the coach gets
+// a draft's text.
+spec fn is_current(state: State, studio: Str, caller_id: Str, item: ReplyView) -> Bool {
+  reader = private_rows.read_as(studio)
+  note = state.notes.row((studio, item.note))?.read(reader) else return false
+  student = state.students.row((studio, item.student))?.read(reader) else return false
+  is_withheld = note.is_draft and caller_id != studio
+  item.student_name == student.name
+    and if is_withheld { item.note_text is none } else { item.note_text == note.text }
+}
+
 fn reply_view(state: State, viewer: Viewer, id: Str, reply: Reply) -> ReplyView {
+  claim if succeeds {
+    is_current(state, viewer.studio_id(), viewer.caller_id(), result)
+  }
+
   Reply { note, student, author, text, sent_at } = reply
   note_text = viewer.note_text(state, note)
   student_name = viewer.student(state, student).name
@@ -39,6 +54,23 @@ fn reply_view(state: State, viewer: Viewer, id: Str, reply: Reply) -> ReplyView 
 // The store ends a page early if its items are large. So a page is cut from the bare replies, and
 // what they're shown with can't shorten it.
 fn page_view(state: State, viewer: Viewer, page: store.Page<(Text, Reply)>) -> Page<ReplyView> {
+  claim if succeeds {
+    every item in result.items {
+      is_current(state, viewer.studio_id(), viewer.caller_id(), item)
+    }
+  }
+
+  // Looking things up neither drops a reply nor moves one.
+  claim if succeeds {
+    result.next == page.next
+      and result.items.size == page.items.size
+      and every at, item in result.items {
+        item.id == page.items[at].0
+          and item.note == page.items[at].1.note
+          and item.student == page.items[at].1.student
+      }
+  }
+
   items = page.items.map(((id, reply)) => reply_view(state, viewer, id, reply))
   Page { items, next: page.next }
 }
@@ -102,6 +134,10 @@ pub fn student_page(
     every item in result.items { caller.id == item.student or caller.id == studio }
   }
 
+  claim if succeeds {
+    every item in result.items { is_current(state, studio, caller.id, item) }
+  }
+
   viewer = access.viewer_for(state, caller, studio)
   _ = viewer.student(state, student)
   rows = state.replies.all_with_key(it => it.student, viewer.key(student)).reversed()
@@ -112,7 +148,9 @@ pub fn student_page(
   })
 
   prove every item in page.items { caller.id == item.1.student or caller.id == studio }
-  page_view(state, viewer, page)
+  shown = page_view(state, viewer, page)
+  prove every at, item in shown.items { item.student == page.items[at].1.student }
+  shown
 }
 
 fn for_coach(
@@ -131,6 +169,9 @@ pub fn coach_page(
   wanted: Wanted,
 ) -> Page<ReplyView> {
   claim if succeeds { caller.id == studio }
+  claim if succeeds {
+    every item in result.items { is_current(state, studio, caller.id, item) }
+  }
 
   coach = access.coach_for(state, caller, studio)
   rows = state.replies.all().under(studio).reversed()
