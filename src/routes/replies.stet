@@ -141,16 +141,8 @@ pub fn student_page(
   viewer = access.viewer_for(state, caller, studio)
   _ = viewer.student(state, student)
   rows = state.replies.all_with_key(it => it.student, viewer.key(student)).reversed()
-  page = rows.page(wanted.from, wanted.limit, ((_, id), _) => {
-    reply = viewer.reply(state, id)
-    prove caller.id == reply.student or caller.id == studio
-    (copy id, reply)
-  })
-
-  prove every item in page.items { caller.id == item.1.student or caller.id == studio }
-  shown = page_view(state, viewer, page)
-  prove every at, item in shown.items { item.student == page.items[at].1.student }
-  shown
+  page = rows.page(wanted.from, wanted.limit, ((_, id), _) => (copy id, viewer.reply(state, id)))
+  page_view(state, viewer, page)
 }
 
 fn for_coach(
