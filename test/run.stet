@@ -1,5 +1,5 @@
-// Runs the built server with the largest repertoire and the most notes, and then with the largest
-// library, on a real disk.
+// Runs the built server with the largest repertoire, the most notes and a student's most replies,
+// and then with the largest library, on a real disk.
 import exec
 import json { Json }
 import random
@@ -16,6 +16,8 @@ data Spot is Json { piece: Text, line: Int = 1, word: Int = 1, sound: Int }
 data Place { notes: List<Text> }
 data Passage { piece: Text, line: Int, places: List<Place> }
 data Passages is Json { items: List<Passage>, next: Text? }
+data Reply { id: Text, note_text: Text, student_name: Text }
+data Replies is Json { items: List<Reply>, next: Text? }
 data Suggestion { spot: Spot, gains: Int }
 data Suggestions is Json { reached: Int, items: List<Suggestion> }
 
@@ -44,15 +46,35 @@ fn add_pieces(coach: web.Client, studio: Str) -> List<Text> {
 }
 
 // Adds 1,000 notes of 50 marks each, which reach every sound of every piece.
-fn add_notes(coach: web.Client, studio: Str, piece: Str) {
+fn add_notes(coach: web.Client, studio: Str, piece: Str) -> List<Text> {
   note = json.object()
     .put("text", "ä".repeat(2_000))
     .put("spot", Spot { piece, sound: 250 })
     .put("examples", List.filled_by(49, index => Spot { piece, sound: index + 1 }))
     .finish()
-  for _ in 0..1_000 {
-    _ = coach.post_json<Created>("/studios/{studio}/notes", note)
+  List.filled_by(1_000, _ => coach.post_json<Created>("/studios/{studio}/notes", note).id)
+}
+
+// Adds the longest reply to each note, and returns them as they should be listed.
+fn add_replies(sam: web.Client, studio: Str, student: Str, notes: [Text]) -> List<Reply> {
+  posted = notes.map(note => {
+    reply = json.object().put("note", note).put("text", "𝄞".repeat(2_000)).finish()
+    id = sam.post_json<Created>("/studios/{studio}/students/{student}/replies", reply).id
+    Reply { id, note_text: "ä".repeat(2_000), student_name: "sam" }
+  })
+
+  posted.reversed()
+}
+
+fn check_replies<E>(expected: [Reply], get_page: fn(Str) -> Replies fails E) {
+  var listed = List<Reply>(), next: Text? = ""
+  while next is some(cursor) {
+    page = get_page(cursor)
+    listed.extend(page.items)
+    next = page.next
   }
+
+  if listed != expected { panic("the replies aren't listed as they were posted") }
 }
 
 // Each line here is more than a page's work. This follows the pages on into the second piece.
@@ -144,7 +166,7 @@ fn main() {
   invitation = coach.post_json<Invitation>("/studios/{studio}/invitations", json.object().finish())
   student = sam.post_json<Created>("/studios/{studio}/students", json.encode(invitation)).id
   pieces = add_pieces(coach, studio)
-  add_notes(coach, studio, pieces[0])
+  replies = add_replies(sam, studio, student, add_notes(coach, studio, pieces[0]))
 
   // Each performance is earlier than the one before it, so the last program comes first.
   for number in 0..4 {
@@ -159,6 +181,14 @@ fn main() {
   _ = exec.stop(server, :kill, 0s)
   server = start()
   check_pages(sam, studio, student, pieces[150..])
+  check_replies(replies, cursor => {
+    coach.get_json<Replies>("/studios/{studio}/replies?limit=200&from={cursor}")
+  })
+
+  check_replies(replies, cursor => {
+    sam.get_json<Replies>("/studios/{studio}/students/{student}/replies?limit=200&from={cursor}")
+  })
+
   check_largest_library(web.Client { ..join(url, "dana"), timeout: 2m })
 
   // On Windows, :term is a kill.
