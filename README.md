@@ -251,8 +251,8 @@ studio's quotas. The proof about pages relies on no piece being listed twice.
   That includes keeping a revised note's replies and the order of its examples, and which replies
   each list has. Other tests cover limits, simultaneous requests and crashes.
 - That a survey is given every place in the studio in the order of the passages, that ties keep that
-  order, that no suggestion is listed twice, and reading `symbol`. test/run.stet checks the gains
-  with 1,000 pieces, and the time with 200.
+  order, that no suggestion is listed twice, and reading `symbol`. test/library.stet checks the
+  gains with 1,000 pieces, and the time with 200.
 - That no request lets a student tell that there's a draft, apart from one that they saw while it
   was published (11).
 - Reading `COACH_CODE`, `HOST` and `HOSTS`, and that the code stays out of responses and the log.
