@@ -199,41 +199,46 @@ each `exception` that can't be kept out, with the `examples` that bring it in.
 
 The numbers are those of the rules in NOTES.md.
 
-**Proved,** of the functions that the routes call, whenever they return an answer:
-- Each sound that was read from a line's IPA has one place, which is described with that sound, its
+**Proved,** of the functions that do the work behind the routes, whenever they return an answer:
+- Once a line's IPA has been read, each sound has one spot. It's described with that sound, its
   neighbors, its syllable's stress, and whether it starts or ends its syllable and its word (3, 5).
-- A note is made from just the marks that it's given, at what the stored lyrics have there. Its
-  description fits every example, and no narrower one does (3). It always has an example, and its
-  marks are only accepted in the language that the route says to keep (10).
-- Marks in one language are said to clash just when no description fits them. Then every exception
-  that can't be kept out is named, with examples that really do bring it in (4).
-- A note is never put at one of its exceptions, or in lyrics of another language than its examples.
-  At any other place in a line, it appears just when its description fits (1, 2, 5).
-- The practice order has a student's pieces and no others, sorted by their next performance (6).
-- A page of passages has every line with a note between its two cursors, in the order of the pieces
-  that it's given, and no other line. Each passage has the text of every note that it names. The
-  next page starts where this one ends, as long as that order and the lyrics stay the same (5, 6).
+- A new or revised note has just the marks that it's given, and at least one example. Its
+  description fits every example, and no narrower one does. Its marks are all in one language, and a
+  revision can't change that language (3, 10).
+- Marks in one language clash just when no description fits the examples and leaves out the
+  exceptions. Then every exception that can't be kept out is named, with examples that really do
+  bring it in (4).
+- A note is never put at one of its exceptions, or in another language's lyrics. Anywhere else, it
+  appears just when its description fits (1, 2, 5).
+- A student's pieces are put in the order of their next performances, with none lost or added (6).
+- A page of passages keeps the order of the pieces. From where it starts to where it ends, it has
+  every line with a note, and no other line. The next page starts where this one ends, as long as
+  that order and the lyrics stay the same (5, 6).
 - A stored reply is only handed to its student or the studio's coach. Anyone else who asks for it by
-  its id, or asks for a list that isn't their own, gets the same refusal whether or not it exists
+  its id, or asks for a list that isn't their own, gets the same answer whether or not it exists
   (7).
-- A stored draft is only handed to the studio's coach. The notes that are gathered for a student's
-  passages are all of the published ones, and no draft (5, 11).
-- A listed reply has the stored text of the note that it names, and the stored name of the student
-  that it names. If that note is a draft, only the coach gets its text (11, 14).
-- Among the places that are surveyed, `reached` and each `gains` are exact, and the largest gains
-  come first. A suggestion is a candidate, and the first to give its description. One is only left
-  out if the list is full of others that gain at least as much (12, 13).
-- With a suggestion as one more example, a note's marks don't clash, and it reaches `gains` more
-  places. This supposes that its description is the narrowest, as it is when a note is made, and
-  that the lyrics still have its exceptions (12).
+- A stored draft is only handed to the studio's coach. A student's passages are found from all of
+  the published notes, and no draft (5, 11).
+- A listed reply has its note's current text and its student's name. If that note is a draft, only
+  the coach gets its text (11, 14).
+- In the lyrics that are searched for suggestions, `reached` and each `gains` are exact, and the
+  largest gains come first. A place that could be suggested is only left out if an earlier one gives
+  the same description, or the list is full of others that gain at least as much (12, 13).
+- Adding a suggestion as an example causes no clash, and the note then reaches `gains` more places,
+  as long as the note and the lyrics haven't changed. A note with 50 marks has no room for it (12).
 - Where there's a coach code, opening a studio is approved just when that code is given (8).
-- The server answers no request until its update of an earlier release's notes has run.
+- The server answers no request until it has tried to update an earlier release's notes.
 
-**Where the proofs stop.** They trust the server library's sign-in and store, and say nothing of
-panics or timing. They start after the IPA has been read, and take each sound's classes as given.
-They end before the handlers, so it isn't proved that a route passes on the right caller, marks,
-pieces and time, or sends all that it gets back. Nor is it proved that a fair request is accepted,
-or that a list of replies is complete and in order.
+**Where the proofs stop.**
+- They start after the IPA has been read, and take each sound's qualities as given. If a sound is
+  misread, a note can still reach the wrong places, miss the right ones or be refused as a clash.
+- They end before the routes. It isn't proved that a route passes on the right caller, marks,
+  language, pieces and time, that it sends all that it gets back, or that it accepts a fair request.
+- They don't cover what an update does to an earlier release's notes. One whose marks now clash is
+  left as it was. Until the coach changes its marks, it may appear nowhere, and has no suggestions.
+- They don't cover a write that's repeated with its `idempotency-key`. That gets its first response,
+  even if the reply has since been deleted or its note has become a draft.
+- They trust the server library's sign-in and store, and say nothing of crashes or timing.
 
 **Checked on every save,** and not proved: who may change each row, that a repertoire has only its
 studio's pieces, that it lists each of them once and has all of its programs' pieces, that lyrics
@@ -243,15 +248,17 @@ studio's quotas. The proof about pages relies on no piece being listed twice.
 **Only tested:**
 - Reading IPA, pairing it with the written words, finding forgotten dots, and telling onset, nucleus
   and coda apart.
-- Each sound's classes. Every letter is compared with its phonetic name in src/diction/chart.tests.
-  That list was written by hand, and no phonetician has checked it.
+- Each sound's qualities. Every letter is compared with its phonetic name in
+  src/diction/chart.tests. That list was written by hand, and no phonetician has checked it.
 - That a clash names no needless example, and the order within a program or between two
   performances at the same time.
+- That a passage shows the stored title, lyrics and wording of its notes, and a reply its own text
+  and author.
 - The routes, which src/model.tests compares with a plain model of rules 1 to 6 and 10 to 14.
-  That includes keeping a revised note's replies and the order of its examples, and which replies
-  each list has. Other tests cover limits, simultaneous requests and crashes.
-- That a survey is given every place in the studio in the order of the passages, that ties keep that
-  order, that no suggestion is listed twice, and reading `symbol`. test/library.stet checks the
+  That includes keeping a revised note's replies and the order of its examples, and that each list
+  of replies is complete and in order. Other tests cover limits, simultaneous requests and crashes.
+- That all of the studio's lyrics are searched for suggestions, that ties keep the order of the
+  passages, that no suggestion is listed twice, and reading `symbol`. test/library.stet checks the
   gains with 1,000 pieces, and the time with 200.
 - That no request lets a student tell that there's a draft, apart from one that they saw while it
   was published (11).
