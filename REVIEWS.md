@@ -46,3 +46,59 @@ README.md or NOTES.md names each of these. Each was tried, and could hurt a user
 5. **A repeated post outlives what it shows.** With its `idempotency-key`, a student got their reply
    and the note's earlier wording after the note became a draft, and again after they had left and
    the reply was deleted. They had seen both before.
+
+## 2027-01-08, a second review, at 2bc1c01
+
+Two more bugs were found, both in how IPA is read. The code hasn't changed, so the bug and the gaps
+above still stand. This review looked where that one didn't, on the built server:
+- About 35 lines in other languages and styles, with tones, ties, links and rarer marks.
+- An update from each of the five earlier releases, directly and through all those in between. An
+  update of 1,000 notes of 50 marks that was killed three times, going back to a release that has no
+  drafts, and two servers on one folder.
+- A store that's out of memory (507). Reading, logging in, making a draft and the removals worked.
+- The longest titles, words, notes and replies at the largest counts, in clashes, revisions and
+  deletions, and a kill while a closed studio was being deleted.
+- 40 performances at one time in three time zones, one that starts between two pages, a reply
+  deleted between two pages, and another person's cursor.
+- A closed account's name taken by someone else, two coaches who study with each other, odd values
+  of `COACH_CODE` and `HOSTS`, and whether replies, codes or tokens get into the log.
+
+### Bug: a rising tone is read as a falling one, so notes go astray and falsely clash
+
+**Input.** A piece in `yue` has the line "史 詩" (`siː˧˥ siː˥˧`), and a student has that piece. The
+first word has a rising tone, and the second a falling one. Post a note on line 1, word 1, sound 2.
+Read the student's passages, and then add 1, 2, 2 as an exception.
+
+**Right answer.** The order of IPA's tone letters is the tone's shape, so these are two sounds. The
+service accepts tone letters and counts them as part of a symbol, and this pair isn't among the
+equal spellings in NOTES.md. So the symbol is `iː˧˥`, the note reaches only 史 (rules 3 and 5), and
+the exception is accepted. With a level tone on the second word (`siː˥`), the note does reach only
+史, and the exception is accepted.
+
+**What it did.** The student gets the note at both words, and the exception is refused with 409
+`clash`. The piece, the note and the passage all give the symbol of 史 as `iː˥˧`, which is the
+opposite tone. These were seen as well:
+- Mandarin's rising `ma˧˥` and dipping `ma˨˩˦` are both shown as falling, `a˥˧` and `a˦˨˩`.
+- Changing the marked word to `siː˥˧` got 200, though lyrics mustn't change under a mark.
+
+### Bug: p̪ and m̪ are taken for dental sounds
+
+**Input.** A piece in `de` has the line "Pfad Fahrt Saat" (`p̪͡faːt faːt saːt`), and a student has
+that piece. Post a note on 1, 1, 1, with 1, 2, 1 as another example. Read the student's passages,
+and then add 1, 3, 1 as an exception.
+
+**Right answer.** Under p, b or m, that mark means lip against teeth, and p̪͡f is how IPA writes a
+labiodental pf. So both examples are labiodental and the s isn't. The note reaches only "Pfad" and
+"Fahrt" (rules 3 and 5), and the exception is accepted. That's what happens with `vaːt` as the first
+word.
+
+**What it did.** The description has no `articulation`, the student gets the note at "Saat" too, and
+the exception is refused with 409 `clash`. A note on `p̪͡f` alone says `dental`, and so does one on
+the m̪ of `ˈnim̪.fa`.
+
+### Another known gap, for the owner to decide
+
+6. **A tied diphthong that starts with a consonant's letter isn't a vowel, and nobody is told.**
+   NOTES.md says that a tied sound takes its qualities from its first letter. So "soir" as `sw͡aʁ`
+   is accepted with no vowel, and its last sound is an `onset`. A note on the final ʁ of `mɛʁ`,
+   `bɔʁ` and `taʁ` missed it. Should such a line be refused, or the sound be taken as a vowel?
