@@ -102,3 +102,29 @@ pub fn open_lieder() -> Lieder {
   for piece in [a, b, c] { sam.learn(piece) }
   Lieder { studio, sam, a, b }
 }
+
+data Noted { spot: Spot, symbol: Text, notes: List<Text> }
+data Passage { places: List<Noted> }
+data Passages is json.Json { items: List<Passage> }
+
+// Each place where the student sees the note, as its word's number and its symbol, such as "2 ç".
+pub fn Student.sightings(self, note: Str) -> List<Text> {
+  page = json.decode<Passages>(@client.get("{@path}/passages").body)
+  places = page.items.flat_map(passage => passage.places).filter(place => place.notes.has(note))
+  places.map(place => "{place.spot.word} {place.symbol}")
+}
+
+// A studio with a piece of one line, and a student who has it.
+pub data Lesson { studio: Studio, sam: Student, song: Text }
+
+pub fn open_lesson(line: Str, language: Str) -> Lesson {
+  studio = open_studio("cora")
+  (sam, song) = (studio.enroll("sam"), studio.add_piece("Song", [line], language))
+  sam.learn(song)
+  Lesson { studio, sam, song }
+}
+
+pub fn marking(fields: [Str], marked: Spot) -> Text {
+  spots: List<Spot> = [marked]
+  json.encode(Map.of(fields, field => ("{field}", spots)))
+}

@@ -1,6 +1,6 @@
 import tasks
 import server/scenarios
-import /src/scenes { open_studio, piece_json, reply_json, spot, with_server }
+import /src/scenes { marking, open_studio, piece_json, reply_json, spot, with_server }
 
 with scenarios
 
@@ -101,11 +101,6 @@ test "lyrics can be revised, but not from under a mark" {
     expect studio.coach.put(path, piece_json("Lied", [endings], "nl")).status() == 409
     expect studio.coach.delete(path).status() == 409
   })
-}
-
-fn marking(fields: [Str], marked: Spot) -> Text {
-  spots: List<Spot> = [marked]
-  json.encode(Map.of(fields, field => ("{field}", spots)))
 }
 
 test "an example widens a note, and has to be unmarked to become an exception" {

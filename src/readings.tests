@@ -1,0 +1,33 @@
+// Sounds that are easy to misread, and where a note on one of them appears.
+import json
+import server/scenarios
+import ./scenes { Lesson, marking, open_lesson, spot, with_server }
+
+with scenarios
+
+test "a note on r-colored diphthongs doesn't reach a plain one" {
+  with_server(() => {
+    sung = each("bɪ͡ə˞ bɔ͡ə˞ bɔ͡ɪ", "bɪ͡ɚ bɔ͡ɚ bɔ͡ɪ")
+    Lesson { studio, sam, song } = open_lesson("beer bore boy = {sung}", "en")
+    posted = studio.add_note("Less r", [spot(song, 1, 2), spot(song, 2, 2)])
+    note = posted.text_at("id")
+    expect posted.json_at("description.sound.is_rhotic") == "true"
+    expect sam.sightings(note) == ["1 ɪ͡ɚ", "2 ɔ͡ɚ"]
+    expect studio.revise(note, marking(["add_exceptions"], spot(song, 3, 2))).status() == 200
+  })
+}
+
+test "an r-colored diphthong is one sound, whichever letter has the mark" {
+  with_server(() => {
+    Lesson { studio, sam, song } = open_lesson("bee beer beer beer = bi bɪ͡ə˞ bɪ˞͡ə bɪ͡ɚ", "en")
+    on_beer = studio.add_note("Less r", [spot(song, 2, 2)]).text_at("id")
+    expect sam.sightings(on_beer) == ["2 ɪ͡ɚ", "3 ɪ͡ɚ", "4 ɪ͡ɚ"]
+
+    on_bee = studio.add_note("Brighter", [spot(song, 1, 2)]).text_at("id")
+    for symbol in "ɪ͡ə˞ ɪ˞͡ə ɪ͡ɚ".words() {
+      found = studio.get("/notes/{on_bee}/suggestions?symbol={symbol.percent_encode()}")
+      expect found.int_at("items.size") == 1 and found.int_at("items.0.gains") == 3
+      expect found.json_at("items.0.spot") == json.encode(spot(song, 2, 2))
+    }
+  })
+}
