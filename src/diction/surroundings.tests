@@ -147,3 +147,51 @@ test "any mark means the same wherever it's typed in its sound" {
     }
   }
 }
+
+// Letters that have a mark built in, those that they're made from, and two that are neither.
+const mergers = "ɚɝɫçəɜlcɪt".char_list()
+
+test "a mark on either letter, or on both, gives a tied sound one symbol and the same qualities" {
+  marks = all_marks()
+  for first in mergers {
+    for second in mergers {
+      for mark in marks {
+        // A cedilla makes c another letter, so c͡ç isn't ç͡c.
+        if mark == '\u{327}' and (first == 'c' or second == 'c') { continue }
+
+        // With such a letter, the mark would be there twice.
+        if has_built_in(first, mark) or has_built_in(second, mark) { continue }
+        on_second = class_of("{first}\u{361}{second}{mark}")
+        expect class_of("{first}{mark}\u{361}{second}") == on_second
+        expect class_of("{first}{mark}\u{361}{second}{mark}") == on_second
+      }
+    }
+  }
+}
+
+fn has_built_in(letter: Char, mark: Char) -> Bool {
+  (letter, mark) is ('ɚ' | 'ɝ', '˞') | ('ɫ', '\u{334}') | ('ç', '\u{327}')
+}
+
+// Each of those letters with up to two of these marks, by itself and tied to each of the others.
+fn spellings(marks: Str) -> List<Text> {
+  choices = marks.char_list().map(mark => "{mark}")
+  endings = [""] + choices + choices.flat_map(mark => choices.map(next => mark + next))
+  halves = mergers.flat_map(letter => endings.map(ending => "{letter}{ending}"))
+  halves + halves.flat_map(first => halves.map(second => "{first}\u{361}{second}"))
+}
+
+test "a symbol that is shown is read back as the same sound" {
+  for typed in spellings("˞\u{334}\u{327}ː") {
+    class = class_of(typed)
+    expect class_of(class.symbol else panic("a sound has a symbol")) == class
+  }
+}
+
+test "a sound is rhotic wherever its r-coloring is written, and is the same with it written out" {
+  for typed in spellings("˞\u{334}ː") {
+    written_out = typed.replace("ɚ", "ə˞").replace("ɝ", "ɜ˞").replace("ɫ", "l\u{334}")
+    expect class_of(typed).is_rhotic == written_out.contains("˞")
+    expect class_of(typed) == class_of(written_out)
+  }
+}
