@@ -43,7 +43,9 @@
 - A line that was stored with a forgotten dot stays readable and keeps its notes. Its piece can't be
   revised, even in its title, until that line is corrected.
 - A tied sound takes its qualities from its first letter, except that a plosive tied to a fricative
-  is an affricate. A mark on either letter applies to the whole sound.
+  is an affricate. A mark on either letter applies to the whole sound, even one that's built into
+  ɚ, ɝ or ɫ. It's shown built into the last letter that can take it, so ɪ˞͡ə is ɪ͡ɚ, and ə͡ɪ˞ is ɚ͡ɪ.
+  But ç is a letter of its own, so c͡ç isn't ç͡c.
 - IPA's two ways to write one sound are equal, and are shown as the first of each pair: y̯ and y̑, ŋ̩
   and ŋ̍, ɡ̥ and ɡ̊, ɚ and ə˞, ɝ and ɜ˞, ɫ and l̴, t͡sʲ and tʲ͡sʲ.
 - A release that reads IPA differently updates the stored notes when it first starts. A note whose

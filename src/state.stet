@@ -82,7 +82,7 @@ pub State is store.Tables
 pub const database = saved_state.Database<State>.new()
 
 // A note stores its marks' descriptions, so raise this whenever a sound is read or classed anew.
-const current_phonetics_version = 2
+const current_phonetics_version = 3
 
 // Brings the notes up to that version. It's safe to run this again after a crash.
 pub fn reread_notes() {

@@ -4,10 +4,10 @@ import server/private_rows { Private }
 import server/rules
 import server/saved_state
 import server/scenarios { run_command, send_sigterm, start }
-import ./diction/lyrics { Lyrics, Place, stored_line }
+import ./diction/lyrics { Lyrics, Ordinal, Place, stored_line }
 import ./diction/reach { Marks }
 import ./main
-import ./scenes { Student, open_studio, piece_json, spot }
+import ./scenes { Student, open_lesson, open_studio, piece_json, spot }
 import ./state { InStudio, Note, Piece, Reply, State, database, set_phonetics_version }
 
 with scenarios
@@ -92,6 +92,58 @@ test "a note whose marks now clash has no suggestions until it's revised" {
     expect studio.revise("old", json.object().put("unmark", exception).finish()).status() == 200
     expect studio.get("/notes/old/suggestions?symbol=%C9%94").int_at("items.0.gains") == 2
   })
+}
+
+// Stores a note on the first line of the piece, whose sounds an earlier release misread. A mark is
+// a word's number and a sound's.
+fn put_misread_note(
+  edit state: State,
+  key: InStudio,
+  examples: [(Ordinal, Ordinal)],
+  exceptions: [(Ordinal, Ordinal)],
+  misread: fn(edit Place),
+) {
+  piece = state.pieces.get(key)?.read(private_rows.read_as(key.0)) else panic("it was just added")
+  places = (examples + exceptions).map(((word, sound)) => {
+    var place = piece.lyrics.place_at(spot(key.1, word, sound)) else panic("that's in the line")
+    misread(edit place)
+    place
+  })
+
+  marks = Marks { examples: places[..examples.size], exceptions: places[examples.size..] }
+  :found(found) = reach.find(marks) else panic("these marks agreed")
+  state.notes.put((key.0, "old"), Private(key.0, Note { text: "Hm", reach: Frozen.of(found) }))
+  set_phonetics_version(edit state, 2)
+}
+
+// Version 2 missed the r-coloring. It left a note from version 1 alone if that made its exception
+// clash, and such a note has its old symbols.
+fn add_note_on_beer(edit state: State, key: InStudio, is_from_version_1: Bool) {
+  exceptions: List<(Ordinal, Ordinal)> = if is_from_version_1 { [(3, 2)] } else { [] }
+  put_misread_note(edit state, key, [(1, 2), (2, 2)], exceptions, place => {
+    edit sound = place.description.sound
+    if is_from_version_1 {
+      sound.symbol = sound.symbol.map(symbol => symbol.replace("ɚ", "ə˞"))
+      sound.letter = sound.letter.map(letter => letter.replace("ɚ", "ə"))
+    } else {
+      sound.is_rhotic = false
+    }
+  })
+}
+
+test "a stored note on r-colored diphthongs reaches just those once the server starts" {
+  is_from_version_1 = each(false, true)
+  scenarios.run(
+    main.main,
+    other_programs: _ => earlier_release((state, key) => {
+      add_note_on_beer(edit state, key, is_from_version_1)
+    }),
+    () => {
+      lesson = open_lesson("beer bore boy = bɪ͡ə˞ bɔ͡ə˞ bɔ͡ɪ", "en")
+      restart_on_old_data()
+      expect lesson.sam.sightings("old") == ["1 ɪ͡ɚ", "2 ɔ͡ɚ"]
+    },
+  )
 }
 
 fn add_note_on_forgotten_dot(edit state: State, key: InStudio) {

@@ -17,8 +17,10 @@ pub type Invalid = unknown_symbol(Char) | stray_mark | empty_syllable | undivide
 const tie_bar: Char = '\u{361}'
 const syllabic_mark: Char = '\u{329}'
 const non_syllabic_mark: Char = '\u{32f}'
+const cedilla: Char = '\u{327}'
 
 // Other ways in which people type a symbol. The first three are marks that may go above a letter.
+// The last three are taken apart, as NFD does with ç, until their whole sound has been read.
 const respellings: List<(Text, Text)> = [
   ("\u{30d}", "\u{329}"),
   ("\u{311}", "\u{32f}"),
@@ -33,9 +35,12 @@ const respellings: List<(Text, Text)> = [
   ("ʣ", "d͡z"),
   ("ʧ", "t͡ʃ"),
   ("ʤ", "d͡ʒ"),
+  ("ɫ", "l\u{334}"),
+  ("ɚ", "ə˞"),
+  ("ɝ", "ɜ˞"),
 ]
 
-// Letters that can also be typed as another letter with a mark. NFD takes ç apart like that too.
+// Letters that can also be typed as another letter with a mark.
 table composed(letter: Char, mark: Char) -> Char? {
   'c' | '\u{327}' => 'ç'
   'l' | '\u{334}' => 'ɫ'
@@ -92,41 +97,68 @@ fn split_stress(text: Str) -> (Stress, Str) {
   (:unstressed, text)
 }
 
+// A sound as it's typed: one letter or two, each with the marks that follow it.
+data Spelling { first: Half, second: Half? = none }
+data Half { letter: Char, marks: List<Char> = [] }
+
 fn parse_sounds(syllable: Str) -> List<Sound> {
-  var sounds = List<Sound>(), is_tying = false, on_first_half = List<Char>()
+  var spellings = List<Spelling>(), is_tying = false
   for char in syllable.chars {
     is_letter = chart.letter(char) is not none
     if not is_letter and not is_mark(char) { fail Invalid.unknown_symbol(char) }
     if is_letter and not is_tying {
-      sounds.push(Sound { letter: char })
-      on_first_half.clear()
+      spellings.push(Spelling { first: Half { letter: char } })
       continue
     }
 
-    if sounds.is_empty() { fail Invalid.stray_mark }
-    edit sound = sounds[sounds.size - 1]
+    if spellings.is_empty() { fail Invalid.stray_mark }
+    edit spelling = spellings[spellings.size - 1]
     if is_letter {
-      sound.tied_to = char
-      on_first_half = copy sound.marks
+      spelling.second = Half { letter: char }
       is_tying = false
     } else if char == tie_bar {
-      if is_tying or sound.tied_to is not none { fail Invalid.stray_mark }
+      if is_tying or spelling.second is not none { fail Invalid.stray_mark }
       is_tying = true
-    } else if not on_first_half.has(char) {  // A mark on both halves, as in tʲ͡sʲ, counts once.
-      sound.add_mark(char)
+    } else if edit spelling.second is some(second) {
+      second.add_mark(char)
+    } else {
+      spelling.first.add_mark(char)
     }
   }
 
   if is_tying { fail Invalid.stray_mark }
-  if sounds.is_empty() { fail Invalid.empty_syllable }
-  sounds
+  if spellings.is_empty() { fail Invalid.empty_syllable }
+  spellings.map(spelling => spelling.sound())
 }
 
-fn Sound.add_mark(edit self, mark: Char) {
+// The cedilla of ç stays with its own half, since c͡ç isn't ç͡c.
+fn Half.add_mark(edit self, mark: Char) {
+  if @letter == 'c' and mark == cedilla { @letter = 'ç' } else { @marks.push(mark) }
+}
+
+// A mark on either half applies to the whole sound. One that's on both, as in tʲ͡sʲ, counts once.
+fn Spelling.sound(self) -> Sound {
+  var sound = Sound { letter: @first.letter, marks: @first.marks }
+  if @second is some(second) {
+    sound.tied_to = second.letter
+    sound.marks.append(second.marks.filter(mark => not @first.marks.has(mark)))
+  }
+
+  for mark in [cedilla, '\u{334}', '˞'] { sound.compose(mark) }
+  sound.marks.sort()
+  sound
+}
+
+// Makes the mark part of the last letter that can take it, so that ɪ˞͡ə is ɪ͡ɚ.
+fn Sound.compose(edit self, mark: Char) {
+  at = @marks.find(mark) else return
   if composed(@tied_to else @letter, mark) is some(whole) {
     if @tied_to is none { @letter = whole } else { @tied_to = whole }
-  } else {
-    @marks.insert(@marks.partition_point(other => other < mark), mark)
+    _ = @marks.remove(at)
+  } else if composed(@letter, mark) is some(whole) {
+    // A repeat would be shown on the second half, where it wouldn't count when it's read back.
+    @letter = whole
+    @marks.retain(other => other != mark)
   }
 }
 
@@ -153,6 +185,11 @@ fn lacks_dot(sounds: [Sound]) -> Bool {
 }
 
 pub fn Sound.is_vowel(self) -> Bool { chart.letter(@letter) is some(:vowel(_, _)) }
+
+// The second letter only counts for its r-coloring, so ɪ͡ɚ is rhotic and t͡ɹ isn't.
+pub fn Sound.is_rhotic(self) -> Bool {
+  chart.rhotic.has(@letter) or @marks.has('˞') or @tied_to is some('ɚ' | 'ɝ')
+}
 
 // Whether a syllable can be sung on this sound. In a tied diphthong, only one half is a glide.
 pub fn Sound.is_syllabic(self) -> Bool {

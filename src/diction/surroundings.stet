@@ -127,7 +127,7 @@ fn classify(sound: Sound) -> SoundClass {
     symbol: sound.text(),
     letter: Sound { letter: sound.letter, tied_to: sound.tied_to }.text(),
     is_voiced: is_voiced(sound),
-    is_rhotic: chart.rhotic.has(sound.letter) or sound.marks.has('˞'),
+    is_rhotic: sound.is_rhotic(),
     is_long: sound.marks.has('ː'),
     is_syllabic: sound.is_syllabic(),
   }

@@ -96,7 +96,7 @@ test "a tied sound has its first letter's qualities, and the marks of both" {
       == SoundClass { ..class_of(first), symbol: tied, letter: tied, manner: :affricate }
   }
 
-  for (first, tied) in [("k", "k͡p"), ("n", "n͡z"), ("ʃ", "ʃ͡x")] {
+  for (first, tied) in [("k", "k͡p"), ("n", "n͡z"), ("ʃ", "ʃ͡x"), ("t", "t͡ɹ"), ("ç", "ç͡c")] {
     expect class_of(tied) == SoundClass { ..class_of(first), symbol: tied, letter: tied }
   }
 
