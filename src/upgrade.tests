@@ -3,11 +3,11 @@ import json
 import server/private_rows { Private }
 import server/rules
 import server/saved_state
-import server/scenarios { run_command, send_sigterm, start }
+import server/scenarios { kill, run_command, send_sigterm, start }
 import ./diction/lyrics { Lyrics, Ordinal, Place, stored_line }
 import ./diction/reach { Marks }
 import ./main
-import ./scenes { Student, open_lesson, open_studio, piece_json, spot }
+import ./scenes { Lesson, Student, marking, open_lesson, open_studio, piece_json, reply_json, spot }
 import ./state { InStudio, Note, Piece, Reply, State, database, set_phonetics_version }
 
 with scenarios
@@ -144,6 +144,62 @@ test "a stored note on r-colored diphthongs reaches just those once the server s
       expect lesson.sam.sightings("old") == ["1 ɪ͡ɚ", "2 ɔ͡ɚ"]
     },
   )
+}
+
+// Version 2 read the first vowel as ɪ͡ɚ with no r-coloring, and the second as ɪ͡ə˞.
+fn add_note_between_beers(edit state: State, key: InStudio) {
+  put_misread_note(edit state, key, [(1, 2)], [(2, 2)], place => {
+    edit sound = place.description.sound
+    if place.spot.word == 1 {
+      sound.is_rhotic = false
+    } else {
+      (sound.symbol, sound.letter) = ("ɪ͡ə˞", "ɪ͡ə")
+    }
+  })
+}
+
+// Starts the server again on data that has the note "old" with a reply, and returns the reply's id.
+// The note is stored twice, since the reply needs it and each start updates it.
+fn restart_with_reply(sam: Student) -> Text {
+  restart_on_old_data()
+  reply = sam.client.post("{sam.path}/replies", reply_json("old", "I lose it.")).text_at("id")
+  restart_on_old_data()
+  reply
+}
+
+test "the coach is told of marks that an update made clash, and can work with their note" {
+  scenarios.run(main.main, other_programs: _ => earlier_release(add_note_between_beers), () => {
+    line = "beer beer = bɪ͡ə˞ bɪ˞͡ə"
+    Lesson { studio, sam, song } = open_lesson(line, "en")
+    (example, exception) = (spot(song, 1, 2), spot(song, 2, 2))
+    reply = restart_with_reply(sam)
+
+    shown = studio.get("/notes/old")
+    expect shown.int_at("clashes.size") == 1 and shown.int_at("clashes.0.examples.size") == 1
+    expect shown.json_at("clashes.0.exception.spot") == json.encode(exception)
+    expect shown.json_at("clashes.0.examples.0.spot") == json.encode(example)
+    expect studio.get("/notes").json_at("items.0") == shown.body
+
+    for body in [`{"text":"Less r"}`, `{"draft":true}`, `{"draft":false}`] {
+      expect studio.revise("old", body).status() == 200
+    }
+
+    path = "{studio.path}/pieces/{song}"
+    expect studio.coach.put(path, piece_json("New", [line], "en")).status() == 200
+    kill()
+    start([])
+    expect studio.get("/notes/old").json_at("clashes") == shown.json_at("clashes")
+    expect sam.sightings("old").is_empty()
+
+    with_boy = piece_json("New", ["boy beer = bɔ͡ɪ bɪ˞͡ə"], "en")
+    expect studio.coach.put(path, with_boy).status() == 409
+    widened = studio.revise("old", marking(["add_examples"], spot(song, 1, 1)))
+    expect widened.status() == 409 and widened.text_at("error") == "clash"
+
+    expect studio.revise("old", marking(["unmark"], exception)).json_at("clashes") == "[]"
+    expect sam.sightings("old") == ["1 ɪ͡ɚ", "2 ɪ͡ɚ"]
+    expect studio.get("/replies").text_at("items.0.id") == reply
+  })
 }
 
 fn add_note_on_forgotten_dot(edit state: State, key: InStudio) {
