@@ -217,7 +217,14 @@ fn song_json(song: Song, words: [Word]) -> Text {
 data Named { spot: Spot }
 data SeenClash { exception: Named, examples: List<Named> }
 data Refusal is Json { detail: List<SeenClash> }
-data Accepted is Json { text: Text, draft: Bool, language: Text, examples: List<Named> }
+
+data Accepted is Json {
+  text: Text,
+  draft: Bool,
+  language: Text,
+  examples: List<Named>,
+  clashes: List<SeenClash>,
+}
 
 // Expects the reply to refuse the note just if its marks disagree, and returns whether they agree.
 fn World.expect_verdict(self, note: Note, reply: Reply) -> Bool {
@@ -235,7 +242,7 @@ fn World.expect_verdict(self, note: Note, reply: Reply) -> Bool {
   if clashing.is_empty() {
     examples = Set.of(@spots(note.examples)).keys().map(spot => Named { spot })
     expect json.decode<Accepted>(reply.body)
-      == Accepted { text: note.text, draft: note.is_draft, language: note.language, examples }
+      == Accepted { text: note.text, draft: note.is_draft, language: note.language, examples, clashes: [] }
     return true
   }
 

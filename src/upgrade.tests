@@ -202,6 +202,95 @@ test "the coach is told of marks that an update made clash, and can work with th
   })
 }
 
+// A note on the ends of these words. The first is an example, and each other one has a role.
+const endings = "Tod Lob zog los Tod Lied = toːt loːp t͡soːk loːs toːt liːt"
+type Role = unmarked | example | exception
+data OldNote { roles: [Role; 5], were_examples_misread: Bool }
+
+fn OldNote.marked(self, role: Role) -> List<(Ordinal, Ordinal)> {
+  var marked = List<(Ordinal, Ordinal)>()
+  for index, found in [Role.example] + @roles[..] {
+    if found == role { marked.push((index + 1, 3)) }
+  }
+
+  marked
+}
+
+fn OldNote.spots(self, song: Str, role: Role) -> List<lyrics.Spot> {
+  @marked(role).map(((word, sound)) => spot(song, word, sound))
+}
+
+// Its exceptions were taken to be stressed, which kept them out whatever the examples were.
+fn OldNote.store(self, edit state: State, key: InStudio) {
+  put_misread_note(edit state, key, @marked(:example), @marked(:exception), place => {
+    is_exception = @marked(:exception).has((place.spot.word, 3))
+    if is_exception { place.description.stress = :primary }
+    if is_exception or @were_examples_misread { place.description.sound.symbol = "?" }
+  })
+}
+
+data Marked { spot: lyrics.Spot, symbol: Text }
+data Clash { exception: Marked, examples: List<Marked> }
+data Refusal is json.Json { detail: List<Clash> }
+
+data ShownNote is json.Json {
+  examples: List<Marked>,
+  exceptions: List<Marked>,
+  clashes: List<Clash>,
+}
+
+fn as_read(spots: [lyrics.Spot]) -> List<Marked> {
+  spots.map(it => Marked { spot: it, symbol: ["t", "p", "k", "s", "t", "t"][it.word - 1] })
+}
+
+test "an updated note has its marks, and the clashes that posting them gets" (note: OldNote) {
+  set_time_limit(5m)
+  scenarios.run(
+    main.main,
+    other_programs: _ => earlier_release((state, key) => note.store(edit state, key)),
+    () => {
+      Lesson { studio, sam, song } = open_lesson(endings, "de")
+      reply = restart_with_reply(sam)
+      (examples, exceptions) = (note.spots(song, :example), note.spots(song, :exception))
+
+      var clashes = List<Clash>()
+      posted = studio.add_note("Afresh", examples, exceptions)
+      if posted.status() == 201 {
+        afresh = posted.text_at("id")
+        expect sam.sightings("old") == sam.sightings(afresh)
+        expect studio.coach.delete("{studio.path}/notes/{afresh}").status() == 204
+      } else {
+        clashes = json.decode<Refusal>(posted.body).detail
+        expect studio.get("/notes/old/suggestions?symbol=s").int_at("items.size") == 0
+      }
+
+      expected = ShownNote { examples: as_read(examples), exceptions: as_read(exceptions), clashes }
+      expect json.decode<ShownNote>(studio.get("/notes/old").body) == expected
+      expect json.decode<ShownNote>(studio.get("/notes").json_at("items.0")) == expected
+
+      // None of these changes a mark.
+      seen = sam.sightings("old")
+      for body in [
+        `{"text":"New","draft":true}`,
+        marking(["add_examples"], examples[0]),
+        marking(["unmark"], spot(song, 1, 1)),
+        `{"draft":false}`,
+      ] {
+        expect json.decode<ShownNote>(studio.revise("old", body).body) == expected
+      }
+
+      expect studio.get("/notes/old").text_at("text") == "New" and sam.sightings("old") == seen
+      expect studio.get("/replies").text_at("items.0.id") == reply
+
+      // A word can be changed just if it isn't marked.
+      path = "{studio.path}/pieces/{song}"
+      revised = studio.coach.put(path, piece_json("New", [endings.replace("liːt", "liːs")]))
+      expect revised.status() == if note.roles[4] == :unmarked { 200 } else { 409 }
+      expect studio.coach.put(path, piece_json("New", [endings])).status() == 200
+    },
+  )
+}
+
 fn add_note_on_forgotten_dot(edit state: State, key: InStudio) {
   sung = Lyrics { language: "de", lines: [stored_line("Frauen", "ˈfraʊ̯ən")] }
   state.pieces.put(key, Private(key.0, Piece { title: "Lied", lyrics: sung }))
