@@ -26,6 +26,10 @@
     same description.
 14. A listed reply never has another note's text, a wording that the coach has since replaced, or
     another student's name.
+15. Equal spellings of a sound have one symbol and the same qualities, and a symbol that I'm shown
+    is read back as that same sound.
+16. If a note's marks clash after an update, reading or listing it tells me which ones.
+17. An update never loses a note, a mark or a reply.
 
 ## Other rules
 - A member can have one studio, and can study in any number of other people's.
@@ -48,9 +52,10 @@
   But ç is a letter of its own, so c͡ç isn't ç͡c.
 - IPA's two ways to write one sound are equal, and are shown as the first of each pair: y̯ and y̑, ŋ̩
   and ŋ̍, ɡ̥ and ɡ̊, ɚ and ə˞, ɝ and ɜ˞, ɫ and l̴, t͡sʲ and tʲ͡sʲ.
-- A release that reads IPA differently updates the stored notes when it first starts. A note whose
-  marks would then clash is left as it was. Until the coach revises it, it may appear nowhere, and
-  it has no suggestions, since any new example would be refused.
+- A note whose marks clash shows them as they're now read. A request leaves them as they are if the
+  note ends up with the same examples and exceptions, in the same order. So it may mark a spot again
+  or unmark one that isn't marked, but moving a mark to the end of its list is a change.
+- A passage names each of its notes by just its id and text, so it has no `clashes`.
 - A mark that clashes is refused and not kept. The whole request is refused, and the note stays as
   it was. So an exception where the note now appears always clashes, until an example is unmarked.
 - A mark in another language than the note's is refused with 422, even if it's an exception.

@@ -102,6 +102,18 @@ note to her. A student who replies to one gets 404, as if it didn't exist, and t
 `draft`. A published note can become a draft again, and keeps its replies. A new note is published
 unless `draft` is true, and a revision that leaves `draft` out doesn't change it.
 
+## After an update
+
+A release that reads IPA differently updates the stored notes when it first starts, with no work by
+the coach. But if it reads an exception as the same sound as an example, their note's marks now
+clash. So every note is shown with `clashes`, which is empty unless that has happened. Then it's
+what a 409 `clash` has as its `detail`.
+- Such a note keeps its marks, its replies and its old `description`. It appears where that fits,
+  which may be nowhere, and it has no suggestions.
+- Its `text` and `draft` can be changed, and its pieces can be revised as under any other note.
+- A request that changes its marks is only accepted if it leaves no clash, so unmark all of the
+  exceptions that are named at once, or else their examples.
+
 ## Replies
 
 A reply is `{id, note, note_text, student, student_name, author, text, sent_at}`, in the coach's

@@ -3,7 +3,9 @@
 // What must never happen, and what stops it:
 // - A note appears at an exception or in another language. The claims in diction/reach.stet and
 //   diction/travel.stet rule that out, and `State.rules` keeps lyrics from changing under a mark.
-// - Marks that clash are saved. A note holds a `Reach`, which can't be made from those.
+// - A request saves marks that clash. A note holds a `Reach`, which can't be made from those.
+// - An update makes a note's marks clash, and the coach isn't told. `Note.with_reading` keeps those
+//   marks beside its `Reach`, and she's shown their clashes with the note.
 // - A note is left with no example, or changes its language. `Marks` can't be empty, the claims in
 //   routes/notes.stet keep the language, and `State.rules` refuses to save another.
 // - A matching place loses its note. The claims in diction/lyrics.stet, diction/travel.stet and
@@ -20,7 +22,7 @@
 //   stored with it, and the claims in routes/replies.stet compare them with the rows that it names.
 // - A draft gets a reply. `State.rules` refuses to save that.
 // - A suggestion is refused as an example, has the wrong gains, or is left out. The claims in
-//   diction/suggestions.stet rule that out, and a note whose marks are out of date gets none.
+//   diction/suggestions.stet rule that out, and a note whose marks clash gets none.
 // - Someone opens a studio without the coach code. A `Studio` is only made with an `Approval`, and
 //   the claims in approval.stet say who gets one.
 

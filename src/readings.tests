@@ -13,7 +13,8 @@ test "a note on r-colored diphthongs doesn't reach a plain one" {
     note = posted.text_at("id")
     expect posted.json_at("description.sound.is_rhotic") == "true"
     expect sam.sightings(note) == ["1 ɪ͡ɚ", "2 ɔ͡ɚ"]
-    expect studio.revise(note, marking(["add_exceptions"], spot(song, 3, 2))).status() == 200
+    revised = studio.revise(note, marking(["add_exceptions"], spot(song, 3, 2)))
+    expect revised.status() == 200 and revised.json_at("clashes") == "[]"
   })
 }
 

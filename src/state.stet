@@ -8,7 +8,7 @@ import server/saved_state { Tx }
 import server/store
 import ./approval { Approval }
 import ./diction/lyrics { Lyrics, Place }
-import ./diction/reach { Marks, Reach }
+import ./diction/reach { Clash, Marks, Reach }
 import ./diction/repertoire { Repertoire }
 
 pub type Title = Text where is_written(it, 200), "must have 1 to 200 characters"
@@ -27,7 +27,34 @@ pub data Piece { title: Title, lyrics: Lyrics }
 pub data Student { name: Text, repertoire: Repertoire = Repertoire {} }
 
 // Each page of passages reads all of its studio's notes, so their marks are shared and not copied.
-pub data Note { text: Message, reach: Frozen<Reach>, is_draft: Bool = false }
+pub data Note {
+  text: Message,
+  reach: Frozen<Reach>,
+  is_draft: Bool = false,
+  // Its marks as they're now read, if an update made them clash. No description fits those, so
+  // `reach` is then as an earlier release left it, and only says where the note appears.
+  clashing_marks: Frozen<Marks>? = none,
+}
+
+// What the lyrics have at the note's marks, as they're now read.
+pub fn Note.marks(self) -> read Marks {
+  if @clashing_marks is some(marks) { marks.value } else { @reach.marks }
+}
+
+pub fn Note.clashes(self) -> List<Clash> {
+  marks = @clashing_marks else return []
+  :clashes(clashes) = reach.find(marks) else panic("these marks clashed when they were stored")
+  clashes
+}
+
+// Returns the note with a new reading of its marks.
+fn Note.with_reading(self, marks: Marks) -> Note {
+  match reach.find(marks) {
+    :found(found) => Note { ..self, reach: Frozen.of(found), clashing_marks: none }
+    :clashes(_) => Note { ..self, clashing_marks: Frozen.of(marks) }
+    :other_language(_) => panic("lyrics don't change under a mark")
+  }
+}
 
 // A message about a note between a student and the coach, either of whom may be its author.
 pub data Reply { note: Text, student: Text, author: Text, text: Message, sent_at: Moment }
@@ -102,20 +129,17 @@ pub fn reread_notes() {
   })
 }
 
-// Returns none if the note should stay as it is. That includes one whose marks would now clash,
-// which the coach is told when she next revises it.
+// Returns none if its marks are read just as before.
 fn State.reread_note(self, key: InStudio) -> Note? {
   reader = private_rows.read_as(key.0)
   stored = try @notes.get(key)
   note = stored.read(reader) else panic("a row is stored under its own studio")
   marks = Marks {
-    examples: note.reach.marks.examples.map(place => @reread_place(reader, place)),
-    exceptions: note.reach.marks.exceptions.map(place => @reread_place(reader, place)),
+    examples: note.marks().examples.map(place => @reread_place(reader, place)),
+    exceptions: note.marks().exceptions.map(place => @reread_place(reader, place)),
   }
 
-  if marks == note.reach.marks { return none }
-  :found(found) = reach.find(marks) else return none
-  Note { ..note, reach: Frozen.of(found) }
+  if marks == note.marks() { none } else { note.with_reading(marks) }
 }
 
 fn State.reread_place(self, reader: private_rows.Reader, place: Place) -> Place {
@@ -257,7 +281,7 @@ fn State.has_marked_places(self, key: InStudio) -> Bool {
   for row in @notes.all_with_key(it => it.marked_piece, key) {
     stored = row.value()
     note = stored.read(reader) else panic("a row is stored under its own studio")
-    missing.extend(note.reach.marks.places().filter(place => place.spot.piece == piece))
+    missing.extend(note.marks().places().filter(place => place.spot.piece == piece))
   }
 
   stored = @pieces.get(key) else return missing.is_empty()

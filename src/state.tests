@@ -204,7 +204,24 @@ test "an old note is read again, and then reaches both spellings" {
 }
 
 test "an old note doesn't lose an exception that only differed in its spelling" {
-  expect state_with_old_note(true).reread_note(("cora", "note")) is none
+  var state = state_with_old_note(true)
+  was = try state.notes.get(("cora", "note"))?.read(private_rows.read_as("cora"))
+  note = try state.reread_note(("cora", "note"))
+  expect note.reach == was.reach and note.marks().exceptions == was.marks().exceptions
+  expect note.clashes().map(clash => clash.exception) == was.marks().exceptions
+
+  state.notes.put(("cora", "note"), Private("cora", note))
+  expect state.has_marked_places(("cora", "song")) and state.reread_note(("cora", "note")) is none
+}
+
+test "a note's clashes end once an update tells its marks apart again" {
+  var state = state_with_old_note(true)
+  state.notes.put(("cora", "note"), Private("cora", try state.reread_note(("cora", "note"))))
+  sung = Lyrics { language: "de", lines: [Line("eu eu", "ɔy ɔy\u{32f}")] }
+  state.pieces.put(("cora", "song"), Private("cora", Piece { title: "Lied", lyrics: sung }))
+
+  note = try state.reread_note(("cora", "note"))
+  expect note.clashes().is_empty() and note.reach.includes(sung.places("song", 1)[1])
 }
 
 test "the server can only change notes until it has read them again" {

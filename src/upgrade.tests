@@ -142,6 +142,7 @@ test "a stored note on r-colored diphthongs reaches just those once the server s
       lesson = open_lesson("beer bore boy = bɪ͡ə˞ bɔ͡ə˞ bɔ͡ɪ", "en")
       restart_on_old_data()
       expect lesson.sam.sightings("old") == ["1 ɪ͡ɚ", "2 ɔ͡ɚ"]
+      expect lesson.studio.get("/notes/old").json_at("clashes") == "[]"
     },
   )
 }

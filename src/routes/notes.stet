@@ -7,7 +7,7 @@ import server/verbs { Verbs }
 import /src/access { Viewer }
 import /src/diction/descriptions { Description, is_narrowest }
 import /src/diction/lyrics { Place, Spot }
-import /src/diction/reach { Marks, Reach }
+import /src/diction/reach { Clash, Marks, Reach }
 import /src/state { database, Message, Note, State }
 import ./paging { Page, Wanted }
 import ./refusals
@@ -33,14 +33,19 @@ data NoteView is Json {
   description: Description,
   examples: List<PlaceView>,
   exceptions: List<PlaceView>,
+  clashes: List<ClashView>,
 }
 
 fn place_view(place: Place) -> PlaceView {
   PlaceView { spot: place.spot, word: place.word, symbol: place.description.sound.symbol }
 }
 
+fn clash_view(clash: Clash) -> ClashView {
+  ClashView { exception: place_view(clash.exception), examples: clash.examples.map(place_view) }
+}
+
 fn note_view(id: Str, note: Note) -> NoteView {
-  marks = note.reach.marks
+  marks = note.marks()
   NoteView {
     id,
     text: note.text,
@@ -49,6 +54,7 @@ fn note_view(id: Str, note: Note) -> NoteView {
     description: note.reach.description,
     examples: marks.examples.map(place_view),
     exceptions: marks.exceptions.map(place_view),
+    clashes: note.clashes().map(clash_view),
   }
 }
 
@@ -107,10 +113,7 @@ fn reach_of(
     )
     :clashes(clashes) => fail refusals.with_detail(
       error.conflict("no description fits the examples without an exception", code: "clash"),
-      clashes.map(clash => ClashView {
-        exception: place_view(clash.exception),
-        examples: clash.examples.map(place_view),
-      }),
+      clashes.map(clash_view),
     )
   }
 }
@@ -188,6 +191,11 @@ fn Revision.kept(self, marked: [Place]) -> List<Spot> {
   marked.map(place => place.spot).filter(spot => not @unmark.has(spot))
 }
 
+// Whether these are just the marked spots, in their order. Marking a spot again adds nothing.
+fn are_marked(spots: [Spot], marked: [Place]) -> Bool {
+  Set.of(spots).keys() == marked.map(place => place.spot)
+}
+
 // Unmarking comes first, so one request can turn an example into an exception.
 fn revise(
   caller: SignedIn<Text>,
@@ -199,13 +207,17 @@ fn revise(
   database.write(request, caller, (state, _) => {
     coach = access.coach_for(state, caller, studio)
     current = coach.note(state, note)
-    marks = current.reach.marks
+    marks = current.marks()
     examples = revision.kept(marks.examples) + revision.add_examples
     exceptions = revision.kept(marks.exceptions) + revision.add_exceptions
-    revised = Note {
-      text: revision.text else current.text,
-      reach: Frozen.of(reach_of(state, coach, examples, exceptions, marks.language())),
-      is_draft: revision.draft else current.is_draft,
+    (text, is_draft) = (revision.text else current.text, revision.draft else current.is_draft)
+
+    // Marks are only judged when they change, since an update may have left them clashing.
+    revised = if are_marked(examples, marks.examples) and are_marked(exceptions, marks.exceptions) {
+      Note { ..current, text, is_draft }
+    } else {
+      found = reach_of(state, coach, examples, exceptions, marks.language())
+      Note { text, reach: Frozen.of(found), is_draft }
     }
 
     state.notes.put(coach.key(note), Private(studio, revised))

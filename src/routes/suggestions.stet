@@ -35,10 +35,12 @@ fn list(
 ) -> Suggestions {
   database.read(request, state => {
     coach = access.coach_for(state, caller, studio)
-    current = coach.note(state, note).reach
+    current = coach.note(state, note)
     symbol = wanted.symbol.map(typed => read_symbol(typed))
-    survey = survey_studio(state, coach, studio, current, symbol)
-    best = if has_current_marks(state, coach, current) { survey.best(wanted.limit) } else { [] }
+    survey = survey_studio(state, coach, studio, current.reach, symbol)
+
+    // While a note's marks clash, any example that was suggested would be refused.
+    best = if current.clashing_marks is none { survey.best(wanted.limit) } else { [] }
     Suggestions { reached: survey.reached, items: best.map(found => view(state, coach, found)) }
   })
 }
@@ -67,14 +69,6 @@ fn survey_studio(
   }
 
   survey
-}
-
-// A note only keeps an earlier release's reading of its marks if they now clash. A revision reads
-// them again, so it would refuse any example that was suggested.
-fn has_current_marks(state: State, coach: Viewer, current: Reach) -> Bool {
-  current.marks.places().all(place => {
-    coach.piece(state, place.spot.piece).lyrics.place_at(place.spot) == place
-  })
 }
 
 fn view(state: State, coach: Viewer, found: Suggestion) -> SuggestionView {
