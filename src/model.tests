@@ -241,8 +241,14 @@ fn World.expect_verdict(self, note: Note, reply: Reply) -> Bool {
   clashing = Set.of(@spots(note.exceptions.filter(mark => @fits(note.examples, mark))))
   if clashing.is_empty() {
     examples = Set.of(@spots(note.examples)).keys().map(spot => Named { spot })
-    expect json.decode<Accepted>(reply.body)
-      == Accepted { text: note.text, draft: note.is_draft, language: note.language, examples, clashes: [] }
+    expect json.decode<Accepted>(reply.body) == Accepted {
+      text: note.text,
+      draft: note.is_draft,
+      language: note.language,
+      examples,
+      clashes: [],
+    }
+
     return true
   }
 

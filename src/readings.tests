@@ -1,7 +1,7 @@
 // Sounds that are easy to misread, and where a note on one of them appears.
 import json
 import server/scenarios
-import ./scenes { Lesson, marking, open_lesson, spot, with_server }
+import ./scenes { Lesson, marking, open_lesson, piece_json, spot, with_server }
 
 with scenarios
 
@@ -30,5 +30,24 @@ test "an r-colored diphthong is one sound, whichever letter has the mark" {
       expect found.int_at("items.size") == 1 and found.int_at("items.0.gains") == 3
       expect found.json_at("items.0.spot") == json.encode(spot(song, 2, 2))
     }
+  })
+}
+
+test "a rising tone isn't a falling one" {
+  with_server(() => {
+    Lesson { studio, sam, song } = open_lesson("史 詩 = siː˧˥ siː˥˧", "yue")
+    posted = studio.add_note("Rise", [spot(song, 1, 2)])
+    note = posted.text_at("id")
+    expect posted.text_at("description.sound.symbol") == "iː˧˥"
+    expect sam.sightings(note) == ["1 iː˧˥"]
+    expect studio.revise(note, marking(["add_exceptions"], spot(song, 2, 2))).status() == 200
+
+    for (first, status) in [("siː˥˧", 409), ("si˧˥ː", 200)] {
+      revised = piece_json("Song", ["史 詩 = {first} siː˥˧"], "yue")
+      expect studio.coach.put("{studio.path}/pieces/{song}", revised).status() == status
+    }
+
+    dipping = studio.add_piece("Horse", ["馬 = ma˨˩˦"], "cmn")
+    expect studio.get("/pieces/{dipping}").text_at("lines.0.sounds.1.symbol") == "a˨˩˦"
   })
 }

@@ -147,6 +147,20 @@ test "a stored note on r-colored diphthongs reaches just those once the server s
   )
 }
 
+// Version 2 sorted a sound's tone letters.
+fn add_note_on_rising_tone(edit state: State, key: InStudio) {
+  put_misread_note(edit state, key, [(1, 2)], [], place => place.description.sound.symbol = "iː˥˧")
+}
+
+test "a stored note on a rising tone reaches just that once the server starts" {
+  scenarios.run(main.main, other_programs: _ => earlier_release(add_note_on_rising_tone), () => {
+    lesson = open_lesson("史 詩 = siː˧˥ siː˥˧", "yue")
+    restart_on_old_data()
+    expect lesson.sam.sightings("old") == ["1 iː˧˥"]
+    expect lesson.studio.get("/notes/old").json_at("clashes") == "[]"
+  })
+}
+
 // Version 2 read the first vowel as ɪ͡ɚ with no r-coloring, and the second as ɪ͡ə˞.
 fn add_note_between_beers(edit state: State, key: InStudio) {
   put_misread_note(edit state, key, [(1, 2)], [(2, 2)], place => {
