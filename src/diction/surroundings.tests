@@ -182,7 +182,7 @@ fn spellings(marks: Str) -> List<Text> {
 }
 
 test "a symbol that is shown is read back as the same sound" {
-  for typed in spellings("˞\u{334}\u{327}ː") {
+  for typed in spellings("˞\u{334}\u{327}ː") + spellings("˞˥˩") {
     class = class_of(typed)
     expect class_of(class.symbol else panic("a sound has a symbol")) == class
   }
@@ -193,5 +193,44 @@ test "a sound is rhotic wherever its r-coloring is written, and is the same with
     written_out = typed.replace("ɚ", "ə˞").replace("ɝ", "ɜ˞").replace("ɫ", "l\u{334}")
     expect class_of(typed).is_rhotic == written_out.contains("˞")
     expect class_of(typed) == class_of(written_out)
+  }
+}
+
+// Every tone of one, two or three letters.
+fn all_tones() -> List<Text> {
+  ones = "˥˦˧˨˩".char_list().map(pitch => "{pitch}")
+  twos = ones.flat_map(first => ones.map(next => first + next))
+  ones + twos + twos.flat_map(first => ones.map(next => first + next))
+}
+
+test "a tone is shown as it's written, wherever the sound's other marks are among its letters" {
+  for tone in all_tones() {
+    expect_marked("a\u{303}", "a\u{303}{tone}", _ => {})
+    expect_marked("aːⁿ", "aː{tone}ⁿ", _ => {})
+    for other in ["ː", "\u{303}", "˞", "ⁿ", "ˤ"] {
+      for at in 0..tone.char_count() {
+        (before, after) = cut_tone(tone, at)
+        expect class_of("ə{before}{other}{after}") == class_of("ə{tone}{other}")
+      }
+    }
+  }
+}
+
+fn cut_tone(tone: Str, at: Int) -> (Str, Str) { (tone[..at * "˥".size], tone[at * "˥".size..]) }
+
+test "a tied sound keeps its tone's shape, however that's spread over its halves" {
+  for tone in all_tones() {
+    whole = class_of("a͡ɪ{tone}")
+    expect whole.symbol == "a͡ɪ{tone}"
+    expect class_of("a{tone}\u{361}ɪ") == whole and class_of("a{tone}\u{361}ɪ{tone}") == whole
+
+    // Where the pitch changes, the tone can be divided, with or without the last pitch repeated.
+    pitches = tone.char_list()
+    if pitches.chunks_by(pitch => pitch).size < pitches.size { continue }
+    for at in 1..pitches.size {
+      (before, after) = cut_tone(tone, at)
+      expect class_of("a{before}\u{361}ɪ{after}") == whole
+      expect class_of("a{before}\u{361}ɪ{pitches[at - 1]}{after}") == whole
+    }
   }
 }
