@@ -136,6 +136,7 @@ A line has its `text` and its `ipa`, with the same number of words, separated by
 | `ˈ` (or `'`) and `ˌ` | The start of a syllable with primary or secondary stress |
 | `t͡s`, `a͡ɪ` | Two letters that are one sound |
 | `aː` (or `a:`), `ɔ̃`, `tʲ`, `ɪ̯`, `n̩` | Marks, which belong to the sound before them |
+| `a˧˥`, `a˥˧` | Tones. The order of `˥ ˦ ˧ ˨ ˩` is a tone's shape, so these two differ. The order of other marks doesn't matter |
 | `lez‿a.mi` | Two words that are linked, so that their sounds are neighbors |
 
 A syllable's *peaks* are its syllabic consonants, and its vowels that aren't glides. If it has more

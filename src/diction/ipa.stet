@@ -3,7 +3,8 @@ import unicode
 import ./chart
 
 // One sound: a letter, a second one if a tie bar joins them, and the marks that modify them.
-// The marks are sorted, so that the order in which they were typed doesn't matter.
+// The marks are sorted, so that the order in which they were typed doesn't matter. But tone letters
+// keep their order among themselves, since that's the tone's shape.
 pub data Sound { letter: Char, tied_to: Char? = none, marks: List<Char> = [] }
 
 pub type Stress = primary | secondary | unstressed
@@ -136,18 +137,29 @@ fn Half.add_mark(edit self, mark: Char) {
   if @letter == 'c' and mark == cedilla { @letter = 'ç' } else { @marks.push(mark) }
 }
 
-// A mark on either half applies to the whole sound. One that's on both, as in tʲ͡sʲ, counts once.
+// A mark on either half applies to the whole sound.
 fn Spelling.sound(self) -> Sound {
   var sound = Sound { letter: @first.letter, marks: @first.marks }
   if @second is some(second) {
     sound.tied_to = second.letter
-    sound.marks.append(second.marks.filter(mark => not @first.marks.has(mark)))
+    sound.marks.append(further_marks(@first.marks, second.marks))
   }
 
   for mark in [cedilla, '\u{334}', '˞'] { sound.compose(mark) }
-  sound.marks.sort()
+  sound.marks.sort_by(mark => if is_tone(mark) { '˥' } else { mark })
   sound
 }
+
+// What the second half adds to the first. A mark that's on both, as in tʲ͡sʲ, counts once. But a
+// tone can come back to a pitch, so its letters only count once where the two halves overlap.
+fn further_marks(first: [Char], second: [Char]) -> List<Char> {
+  (begun, continued) = (first.filter(is_tone), second.filter(is_tone))
+  var overlap = min(begun.size, continued.size)
+  while begun.last_items(overlap) != continued.first_items(overlap) { overlap -= 1 }
+  second.filter(mark => not is_tone(mark) and not first.has(mark)) + continued[overlap..]
+}
+
+fn is_tone(mark: Char) -> Bool { mark is '˥' | '˦' | '˧' | '˨' | '˩' }
 
 // Makes the mark part of the last letter that can take it, so that ɪ˞͡ə is ɪ͡ɚ.
 fn Sound.compose(edit self, mark: Char) {
