@@ -51,3 +51,28 @@ test "a rising tone isn't a falling one" {
     expect studio.get("/pieces/{dipping}").text_at("lines.0.sounds.1.symbol") == "a˨˩˦"
   })
 }
+
+test "a note on labiodental sounds doesn't reach an s" {
+  with_server(() => {
+    Lesson { studio, sam, song } = open_lesson("Pfad Fahrt Saat = p̪͡faːt faːt saːt", "de")
+    posted = studio.add_note("Lip on teeth", [spot(song, 1, 1), spot(song, 2, 1)])
+    note = posted.text_at("id")
+    expect posted.text_at("description.sound.articulation") == "labiodental"
+    expect sam.sightings(note) == ["1 p͡f̪", "2 f"]
+    expect studio.revise(note, marking(["add_exceptions"], spot(song, 3, 1))).status() == 200
+  })
+}
+
+test "m̪ is labiodental, but isn't the same symbol as ɱ" {
+  with_server(() => {
+    line = "ninfa ninfa va ta pfa = ˈnim̪.fa ˈniɱ.fa v̪a t̪a p͡fa"
+    Lesson { studio, sam, song } = open_lesson(line, "it")
+    posted = studio.add_note("Lip on teeth", [spot(song, 1, 3)])
+    expect posted.text_at("description.sound.articulation") == "labiodental"
+    expect sam.sightings(posted.text_at("id")) == ["1 m̪"]
+    for (word, articulation) in [(3, "labiodental"), (4, "dental"), (5, "bilabial")] {
+      other = studio.add_note("Hm", [spot(song, word, 1)])
+      expect other.text_at("description.sound.articulation") == articulation
+    }
+  })
+}

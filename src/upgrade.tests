@@ -161,6 +161,22 @@ test "a stored note on a rising tone reaches just that once the server starts" {
   })
 }
 
+// Version 2 took p̪ for a dental sound.
+fn add_note_on_pfad(edit state: State, key: InStudio) {
+  put_misread_note(edit state, key, [(1, 1), (2, 1)], [], place => {
+    if place.word == "Pfad" { place.description.sound.articulation = :dental }
+  })
+}
+
+test "a stored note on labiodental sounds reaches just those once the server starts" {
+  scenarios.run(main.main, other_programs: _ => earlier_release(add_note_on_pfad), () => {
+    lesson = open_lesson("Pfad Fahrt Saat = p̪͡faːt faːt saːt", "de")
+    restart_on_old_data()
+    expect lesson.sam.sightings("old") == ["1 p͡f̪", "2 f"]
+    expect lesson.studio.get("/notes/old").json_at("clashes") == "[]"
+  })
+}
+
 // Version 2 read the first vowel as ɪ͡ɚ with no r-coloring, and the second as ɪ͡ə˞.
 fn add_note_between_beers(edit state: State, key: InStudio) {
   put_misread_note(edit state, key, [(1, 2)], [(2, 2)], place => {
