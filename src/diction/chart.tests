@@ -192,6 +192,18 @@ test "each consonant is in the classes that its name says" {
   }
 }
 
+test "the dental mark puts a consonant against the teeth, with the lip if its name says so" {
+  for line in consonant_names.lines() {
+    terms = line.words().list()
+    uses_lip = terms[2] is "bilabial" | "labiodental"
+    articulation: Articulation = if uses_lip { :labiodental } else { :dental }
+    for plain in ["{terms[0]}", "{terms[0]}\u{361}f", "{terms[0]}\u{361}s"] {
+      marked = plain + "\u{32a}"
+      expect class_of(marked) == SoundClass { ..class_of(plain), symbol: marked, articulation }
+    }
+  }
+}
+
 test "every letter on the chart is named here" {
   named = (vowel_names.lines() + consonant_names.lines()).map(line => line.char_list()[0])
   expect named.sorted() == letters.keys().sorted()
