@@ -52,6 +52,8 @@
   But ç is a letter of its own, so c͡ç isn't ç͡c.
 - On a tied sound, the second half's tone letters follow the first's. Those that both end the first
   half and start the second count once, so a˧˥͡ɪ˥ and a˧˥͡ɪ˧˥ are a͡ɪ˧˥, but a˧˥͡ɪ˧ is a͡ɪ˧˥˧.
+- With the dental mark, a bilabial or labiodental consonant is labiodental, and any other is dental.
+  The symbols m̪ and ɱ stay different.
 - IPA's two ways to write one sound are equal, and are shown as the first of each pair: y̯ and y̑, ŋ̩
   and ŋ̍, ɡ̥ and ɡ̊, ɚ and ə˞, ɝ and ɜ˞, ɫ and l̴, t͡sʲ and tʲ͡sʲ.
 - A note whose marks clash shows them as they're now read. A request leaves them as they are if the

@@ -1,5 +1,5 @@
 // Describes each sound of a line in full.
-import ./chart { Manner }
+import ./chart { Articulation, Manner }
 import ./descriptions { Description, SoundClass, SyllablePart }
 import ./ipa { Sound, Syllable, Word }
 
@@ -144,7 +144,7 @@ fn classify(sound: Sound) -> SoundClass {
     }
     :consonant(articulation, manner) => {
       class.kind = :consonant
-      class.articulation = if sound.marks.has(dental_mark) { :dental } else { articulation }
+      class.articulation = articulation_of(sound, articulation)
       class.manner = if is_affricate(sound, manner) { :affricate } else { manner }
       class.is_obstruent = manner.is_obstruent
       class.is_palatalized = sound.marks.has('ʲ')
@@ -164,6 +164,12 @@ const voiceless_mark: Char = '\u{325}'
 fn is_voiced(sound: Sound) -> Bool {
   if sound.marks.has(voiceless_mark) { return false }
   sound.marks.has(voiced_mark) or not chart.voiceless.has(sound.letter)
+}
+
+// The dental mark brings in the teeth. A sound that's made with the lip still uses it.
+fn articulation_of(sound: Sound, unmarked: Articulation) -> Articulation {
+  if not sound.marks.has(dental_mark) { return unmarked }
+  if unmarked is :bilabial | :labiodental { :labiodental } else { :dental }
 }
 
 fn is_affricate(sound: Sound, first_half: Manner) -> Bool {
