@@ -70,6 +70,27 @@ test "a line with a forgotten dot is refused, whether its piece is posted or rev
   })
 }
 
+test "a consonant that's tied to a vowel is refused, whether its piece is posted or revised" {
+  with_server(() => {
+    studio = open_studio("cora")
+    path = "{studio.path}/pieces/{studio.add_piece("Lied", ["ich = ʔɪç"])}"
+    for word in "sw͡aʁ ˈpj͡eː.de".words() {
+      body = piece_json("Lied", ["ich = ʔɪç", "mot = {word}"])
+      for reply in [studio.post("/pieces", body), studio.coach.put(path, body)] {
+        expect reply.status() == 400 and reply.text_at("error") == "bad_lyrics"
+        expect reply.text_at("message")
+          == "line 2: a consonant can't be tied to a vowel after it, so leave the tie out"
+      }
+    }
+
+    for word in "swaʁ su̯͡aʁ œ͡j t͡sa".words() {
+      body = piece_json("Lied", ["mot = {word}"])
+      expect studio.post("/pieces", body).status() == 201
+      expect studio.coach.put(path, body).status() == 200
+    }
+  })
+}
+
 test "a piece can have 5,000 sounds" {
   with_server(() => {
     studio = open_studio("cora")
