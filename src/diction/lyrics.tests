@@ -1,3 +1,5 @@
+import ./chart
+
 fn sample() -> Lyrics {
   lines: List<Line> = [Line("Ah !", "a"), Line("« Les amis, » l'été", "lez‿a.mi le.te")]
   Lyrics { language: "fr", lines }
@@ -62,6 +64,28 @@ test "a new syllable has one peak at most, or else just untied vowels side by si
       }
     }
   }
+}
+
+test "a tie is refused just if it would hide its syllable's only vowel" {
+  letters = List
+    .filled_by(0x2d00, code => Char.of(u32(code)))
+    .filter_map(char => char)
+    .filter(char => chart.letter(char) is not none)
+  mark = each("", "\u{32f}", "ː")
+  for first in letters {
+    for second in letters {
+      typed = "ta ˈta.s{first}{mark}\u{361}{second}ʁ"
+      stored = Lyrics { language: "fr", lines: [stored_line("one two", typed)] }
+      has_coda = stored.places("p", 1).last()?.description.syllable_part == :coda
+      has_vowel = [first, second].any(char => chart.letter(char) is some(:vowel(_, _)))
+      expect is_accepted("one two", typed) == (has_coda or not has_vowel)
+    }
+  }
+}
+
+fn is_accepted(text: Str, transcription: Str) -> Bool {
+  _ = Line(text, transcription) catch _ { return false }
+  true
 }
 
 test "a language is a lower-case tag" {
