@@ -44,8 +44,9 @@
 - Styles of transcription stay different, so nɪçt isn't ˈnɪçt, and aɪ, aɪ̯, a͡ɪ and a͡ɪ̯ all differ.
 - A syllable with no stress mark is unstressed, even in a word of one syllable.
 - A tied vowel is a peak even if it has a glide's mark, as a͡ɪ̯ does.
-- A line that was stored with a forgotten dot stays readable and keeps its notes. Its piece can't be
-  revised, even in its title, until that line is corrected.
+- A line that was stored with a forgotten dot, or with a consonant tied to a vowel after it, stays
+  readable and keeps its notes. Its piece can't be revised, even in its title, until that line is
+  corrected. A new line that has both faults is refused for its tie.
 - A tied sound takes its qualities from its first letter, except that a plosive tied to a fricative
   is an affricate. A mark on either letter applies to the whole sound, even one that's built into
   ɚ, ɝ or ɫ. It's shown built into the last letter that can take it, so ɪ˞͡ə is ɪ͡ɚ, and ə͡ɪ˞ is ɚ͡ɪ.

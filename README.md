@@ -145,6 +145,12 @@ forgotten dot, as ˈfraʊ̯ən and ˈzeːn̩ do. That rule has a limit: adjacent
 taken as one syllable, so write ˈɡeː.ən if you mean two. A one-syllable English "fire" is written
 faɪə or faɪ̯ə̯.
 
+A consonant can't be tied to a vowel after it, since a tied sound has its first letter's qualities.
+So sw͡aʁ gets 400 `bad_lyrics`, and "soir" is written swaʁ or su̯͡aʁ. That rule has a limit too: a
+line that was stored before it stays readable and keeps its notes, but its w͡a is still taken as a
+consonant, so a note on final ʁ can miss that word. Its piece can't be revised until the tie is left
+out, and a mark that this would renumber or change has to be moved first.
+
 Keep to one style of transcription in all of your pieces. nɪçt and ˈnɪçt are different to the
 service, and so are aɪ̯ and a͡ɪ, so a note on one misses the other.
 

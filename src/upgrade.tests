@@ -345,6 +345,27 @@ test "a line that was stored with a forgotten dot can be read, and keeps its not
   })
 }
 
+fn add_note_on_soir(edit state: State, key: InStudio) {
+  sung = Lyrics { language: "fr", lines: [stored_line("soir", "sw͡aʁ")] }
+  state.pieces.put(key, Private(key.0, Piece { title: "Air", lyrics: sung }))
+  put_old_note(edit state, key.0, sung.places(key.1, 1)[2])
+  set_phonetics_version(edit state, 2)
+}
+
+test "a line that was stored with a consonant tied to a vowel can be read, and keeps its note" {
+  scenarios.run(main.main, other_programs: _ => earlier_release(add_note_on_soir), () => {
+    Lesson { studio, sam, song } = open_lesson("O = o", "fr")
+
+    restart_on_old_data()
+    path = "{studio.path}/pieces/{song}"
+    expect studio.coach.put(path, piece_json("New", ["soir = sw͡aʁ"], "fr")).status() == 400
+    expect sam.client.get(path).text_at("lines.0.sounds.1.symbol") == "w͡a"
+    expect studio.get("/notes/old").text_at("examples.0.symbol") == "ʁ"
+    expect sam.sightings("old") == ["1 ʁ"]
+    expect studio.get("/notes/old/suggestions?symbol={"w͡a".percent_encode()}").status() == 200
+  })
+}
+
 // This is all that was stored of a reply before it was shown with its note's text and a name.
 fn add_bare_reply(edit state: State, key: InStudio) {
   (note, student) = (state.notes.all().keys()[0].1, state.students.all().keys()[0].1)

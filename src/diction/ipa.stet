@@ -13,7 +13,12 @@ pub data Word { syllables: List<Syllable>, is_linked_to_next: Bool = false }
 
 pub spec fn Word.sounds(self) -> [Sound] { @syllables.flat_map(syllable => syllable.sounds) }
 
-pub type Invalid = unknown_symbol(Char) | stray_mark | empty_syllable | undivided_syllables
+pub type Invalid =
+  | unknown_symbol(Char)
+  | stray_mark
+  | empty_syllable
+  | consonant_tied_to_vowel
+  | undivided_syllables
 
 const tie_bar: Char = '\u{361}'
 const syllabic_mark: Char = '\u{329}'
@@ -179,8 +184,20 @@ fn is_mark(char: Char) -> Bool {
   char is '\u{2b0}'..='\u{36f}' | '\u{1d2c}'..='\u{1d61}' | '\u{1d9b}'..='\u{1dff}' | 'ⁿ'
 }
 
-// A forgotten dot would misplace notes. This isn't part of `parse`, which also has to read the
-// lines that earlier releases accepted.
+// A tied sound has its first letter's qualities, so w͡a would leave its syllable with no vowel. This
+// check and the next aren't part of `parse`, which has to read what earlier releases accepted.
+pub fn check_ties(words: [Word]) {
+  if words.any(word => word.syllables.any(syllable => syllable.sounds.any(hides_vowel))) {
+    fail Invalid.consonant_tied_to_vowel
+  }
+}
+
+fn hides_vowel(sound: Sound) -> Bool {
+  second = sound.tied_to else return false
+  not sound.is_vowel() and chart.letter(second) is some(:vowel(_, _))
+}
+
+// A forgotten dot would misplace notes.
 pub fn check_syllables(words: [Word]) {
   if words.any(word => word.syllables.any(syllable => lacks_dot(syllable.sounds))) {
     fail Invalid.undivided_syllables

@@ -34,6 +34,7 @@ pub data WordCountsDiffer { written: Int, transcribed: Int }
 
 pub fn Line.new(text: Str, transcription: Str) -> Line {
   words = ipa.parse(transcription)
+  ipa.check_ties(words)
   ipa.check_syllables(words)
   (written, transcribed) = (written_words(text).size, words.size)
   if written != transcribed { fail WordCountsDiffer { written, transcribed } }

@@ -52,6 +52,8 @@ fn explain(invalid: ipa.Invalid) -> error.Sentence {
     :unknown_symbol(_) => "a symbol isn't an IPA letter or mark"
     :stray_mark => "a diacritic or a tie bar lacks its letter"
     :empty_syllable => "a syllable has no sounds"
+    :consonant_tied_to_vowel =>
+      "a consonant can't be tied to a vowel after it, so leave the tie out"
     :undivided_syllables => "two syllables need a dot or a stress mark between them"
   }
 }
