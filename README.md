@@ -105,7 +105,7 @@ unless `draft` is true, and a revision that leaves `draft` out doesn't change it
 ## After an update
 
 A release that reads IPA differently updates the stored notes when it first starts, with no work by
-the coach. But if it reads an exception as the same sound as an example, their note's marks now
+the coach. But if it can no longer tell an exception from the examples, that note's marks now
 clash. So every note is shown with `clashes`, which is empty unless that has happened. Then it's
 what a 409 `clash` has as its `detail`.
 - Such a note keeps its marks, its replies and its old `description`. It appears where that fits,
@@ -113,6 +113,8 @@ what a 409 `clash` has as its `detail`.
 - Its `text` and `draft` can be changed, and its pieces can be revised as under any other note.
 - A request that changes its marks is only accepted if it leaves no clash, so unmark all of the
   exceptions that are named at once, or else their examples.
+
+Going back to a release from before `clashes` takes a backup.
 
 ## Replies
 
@@ -247,14 +249,17 @@ The numbers are those of the rules in NOTES.md.
   as long as the note and the lyrics haven't changed. A note with 50 marks has no room for it (12).
 - Where there's a coach code, opening a studio is approved just when that code is given (8).
 - The server answers no request until it has tried to update an earlier release's notes.
+- When an update reads a note's marks again, the note keeps its text, its `draft` and each marked
+  spot. It gets the description that those marks would get today. If they clash, it keeps its old
+  one, and has just the clashes that sending them would get (16, 17).
 
 **Where the proofs stop.**
 - They start after the IPA has been read, and take each sound's qualities as given. If a sound is
   misread, a note can still reach the wrong places, miss the right ones or be refused as a clash.
 - They end before the routes. It isn't proved that a route passes on the right caller, marks,
   language, pieces and time, that it sends all that it gets back, or that it accepts a fair request.
-- They don't cover what an update does to an earlier release's notes. One whose marks now clash is
-  left as it was. Until the coach changes its marks, it may appear nowhere, and has no suggestions.
+- A note whose marks clash after an update has a description that may not fit its examples as
+  they're now read. So until the coach changes its marks, rule 3 doesn't hold for it.
 - They don't cover a write that's repeated with its `idempotency-key`. That gets its first response,
   even if the reply has since been deleted or its note has become a draft.
 - They trust the server library's sign-in and store, and say nothing of crashes or timing.
@@ -265,8 +270,9 @@ don't change under a mark, that a note keeps its language, that a draft gets no 
 studio's quotas. The proof about pages relies on no piece being listed twice.
 
 **Only tested:**
-- Reading IPA, pairing it with the written words, finding forgotten dots, and telling onset, nucleus
-  and coda apart.
+- Reading IPA, pairing it with the written words, finding forgotten dots and wrong ties, and telling
+  onset, nucleus and coda apart. That includes giving equal spellings one symbol, and reading a
+  symbol back (15).
 - Each sound's qualities. Every letter is compared with its phonetic name in
   src/diction/chart.tests. That list was written by hand, and no phonetician has checked it.
 - That a clash names no needless example, and the order within a program or between two
@@ -284,8 +290,9 @@ studio's quotas. The proof about pages relies on no piece being listed twice.
 - Reading `COACH_CODE`, `HOST` and `HOSTS`, and that the code stays out of responses and the log.
 - That a cursor is refused once the order or its piece's lyrics have changed (9), and how large a
   page can be.
-- Updating a stored note after a change in how IPA is read. src/upgrade.tests starts the whole
-  server on rows that are written as an earlier release had them.
+- That an update reaches every stored note and keeps its replies, that the routes show its clashes,
+  and what may be revised while it has some (16, 17). src/upgrade.tests starts the whole server on
+  rows that are written as an earlier release had them.
 - That no other request, including a student's own list and any write, lets an outsider tell that a
   student has replied.
 

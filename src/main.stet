@@ -4,8 +4,10 @@
 // - A note appears at an exception or in another language. The claims in diction/reach.stet and
 //   diction/travel.stet rule that out, and `State.rules` keeps lyrics from changing under a mark.
 // - A request saves marks that clash. A note holds a `Reach`, which can't be made from those.
-// - An update makes a note's marks clash, and the coach isn't told. `Note.with_reading` keeps those
-//   marks beside its `Reach`, and she's shown their clashes with the note.
+// - An update loses a mark, or makes marks clash without the coach being told. The claims in
+//   state.stet keep every mark and give the note its clashes, which she's shown with it.
+// - A sound has two symbols, or a symbol is read back as another sound. That's only tested, in
+//   diction/surroundings.tests.
 // - A note is left with no example, or changes its language. `Marks` can't be empty, the claims in
 //   routes/notes.stet keep the language, and `State.rules` refuses to save another.
 // - A matching place loses its note. The claims in diction/lyrics.stet, diction/travel.stet and

@@ -49,6 +49,18 @@ pub fn Note.clashes(self) -> List<Clash> {
 
 // Returns the note with a new reading of its marks.
 fn Note.with_reading(self, marks: Marks) -> Note {
+  // Nothing that the coach wrote or marked is lost, whether or not the marks clash.
+  claim result.text == @text and result.is_draft == @is_draft and result.marks() == marks
+
+  // It's just as if she had sent those marks today, except that a clash leaves it where it was.
+  claim if reach.find(marks) is :found(found) {
+    result.reach == found and result.clashes().is_empty()
+  }
+
+  claim if reach.find(marks) is :clashes(clashes) {
+    result.reach == @reach and result.clashes() == clashes
+  }
+
   match reach.find(marks) {
     :found(found) => Note { ..self, reach: Frozen.of(found), clashing_marks: none }
     :clashes(_) => Note { ..self, clashing_marks: Frozen.of(marks) }
@@ -131,6 +143,13 @@ pub fn reread_notes() {
 
 // Returns none if its marks are read just as before.
 fn State.reread_note(self, key: InStudio) -> Note? {
+  // The same spots are marked, in the same order.
+  claim if result is some(updated)
+      and @notes.row(key)?.read(private_rows.read_as(key.0)) is some(was) {
+    have_same_spots(updated.marks().examples, was.marks().examples)
+      and have_same_spots(updated.marks().exceptions, was.marks().exceptions)
+  }
+
   reader = private_rows.read_as(key.0)
   stored = try @notes.get(key)
   note = stored.read(reader) else panic("a row is stored under its own studio")
@@ -140,6 +159,10 @@ fn State.reread_note(self, key: InStudio) -> Note? {
   }
 
   if marks == note.marks() { none } else { note.with_reading(marks) }
+}
+
+spec fn have_same_spots(now: [Place], before: [Place]) -> Bool {
+  now.size == before.size and every at, place in now { place.spot == before[at].spot }
 }
 
 fn State.reread_place(self, reader: private_rows.Reader, place: Place) -> Place {
