@@ -1,10 +1,10 @@
 # Notes
 
 ## Open questions
-- What should a student's reply show once its note has gone back to being a draft? The ticket on
-  `note_text` asks for the note's current text, but rule 11 keeps a draft's text from students. For
-  now the rule wins: the student still gets the reply, with a null `note_text`, until the note is
-  published again. The coach gets the text in either list.
+- What `description` should a note have while its marks clash? None fits them, so rule 3 can't hold.
+  For now it keeps the old one, since that still decides where it appears. So that one field can
+  have a symbol or a quality as an earlier release read it, such as an ɪ͡ɚ that isn't rhotic, which
+  is at odds with rule 15. Its examples, exceptions and clashes are shown as they're now read.
 
 ## Rules that must always hold
 1. A note never appears at a spot that I marked as an exception.
@@ -82,6 +82,8 @@
 - A page of passages ends once it has reached 1 MB, whatever its `limit`.
 - The coach can write in a student's replies, and either of the two can delete one. They're listed
   newest first. A student can still reply to a note that no longer reaches their pieces.
+- While a note is a draft again, a student still gets their replies to it, with a null `note_text`.
+  The coach gets the text in either list.
 - A reply shows its note's text even if that note reaches none of the student's pieces. Rule 5 is
   about passages.
 - A page of replies ends once the replies themselves take about 1 MB, whatever its `limit`. Their
