@@ -1,15 +1,10 @@
 # Notes
 
-## Open questions
-- What `description` should a note have while its marks clash? None fits them, so rule 3 can't hold.
-  For now it keeps the old one, since that still decides where it appears. So that one field can
-  have a symbol or a quality as an earlier release read it, such as an ɪ͡ɚ that isn't rhotic, which
-  is at odds with rule 15. Its examples, exceptions and clashes are shown as they're now read.
-
 ## Rules that must always hold
 1. A note never appears at a spot that I marked as an exception.
 2. A note never appears in another language's lyrics.
-3. A note's description fits all my examples, and no narrower one would.
+3. A note's description fits all my examples, and no narrower one would. The one exception is a note
+   whose marks clash after an update, which keeps its old description until I change them.
 4. If no description fits both my examples and my exceptions, I'm told which ones clash.
 5. As a student, I see a published note at every matching place in my own pieces, and nowhere else.
 6. The passages for my next performance come first.
@@ -27,7 +22,8 @@
 14. A listed reply never has another note's text, a wording that the coach has since replaced, or
     another student's name.
 15. Equal spellings of a sound have one symbol and the same qualities, and a symbol that I'm shown
-    is read back as that same sound.
+    is read back as that same sound. The one exception is the old description that a note keeps
+    under rule 3, which can have a symbol or a quality as an earlier release read it.
 16. If a note's marks clash after an update, reading or listing it tells me which ones.
 17. An update never loses a note, a mark or a reply.
 

@@ -301,4 +301,4 @@ studio's quotas. The proof about pages relies on no piece being listed twice.
 src/diction/ has the phonetics and the matching, with no input or output. src/routes/ has the HTTP
 API, src/approval.stet says who may open a studio, src/access.stet says who may do what in one, and
 src/state.stet has the stored data and its rules. src/privacy.stet is only a proof. NOTES.md has the
-open questions, the smaller rules and the limits.
+smaller rules and the limits.
