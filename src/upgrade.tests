@@ -233,6 +233,48 @@ test "the coach is told of marks that an update made clash, and can work with th
   })
 }
 
+// Version 2 missed the r-coloring of the first two vowels, and read the third as ɪ͡ə˞.
+fn add_note_against_third_beer(edit state: State, key: InStudio) {
+  put_misread_note(edit state, key, [(1, 2), (2, 2)], [(3, 2)], place => {
+    edit sound = place.description.sound
+    if place.spot.word < 3 {
+      sound.is_rhotic = false
+    } else {
+      (sound.symbol, sound.letter) = ("ɪ͡ə˞", "ɪ͡ə")
+    }
+  })
+}
+
+test "a note whose marks clash appears where its old description fits, until they're mended" {
+  scenarios.run(
+    main.main,
+    other_programs: _ => earlier_release(add_note_against_third_beer),
+    () => {
+      Lesson { studio, sam, song } = open_lesson("beer bore beer boy = bɪ͡ə˞ bɔ͡ə˞ bɪ˞͡ə bɔ͡ɪ", "en")
+      (example, exception) = (spot(song, 1, 2), spot(song, 3, 2))
+      restart_on_old_data()
+
+      shown = studio.get("/notes/old")
+      expect json.decode<ShownNote>(shown.body).clashes == [
+        Clash {
+          exception: Marked { spot: exception, symbol: "ɪ͡ɚ" },
+          examples: [Marked { spot: example, symbol: "ɪ͡ɚ" }],
+        },
+      ]
+      expect shown.json_at("description.sound.is_rhotic") == "false"
+      expect sam.sightings("old") == ["4 ɔ͡ɪ"]
+      expect studio.get("/notes/old/suggestions").body == `{"reached":1,"items":[]}`
+
+      reordered = studio.revise("old", marking(["unmark", "add_examples"], example))
+      expect reordered.status() == 409 and reordered.text_at("error") == "clash"
+      expect studio.get("/notes/old").body == shown.body
+
+      expect studio.revise("old", marking(["unmark"], exception)).status() == 200
+      expect sam.sightings("old") == ["1 ɪ͡ɚ", "2 ɔ͡ɚ", "3 ɪ͡ɚ"]
+    },
+  )
+}
+
 // A note on the ends of these words. The first is an example, and each other one has a role.
 const endings = "Tod Lob zog los Tod Lied = toːt loːp t͡soːk loːs toːt liːt"
 type Role = unmarked | example | exception

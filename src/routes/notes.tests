@@ -122,6 +122,31 @@ test "an example widens a note, and has to be unmarked to become an exception" {
   })
 }
 
+test "an example that is unmarked and added again goes last, and the description stays" {
+  with_server(() => {
+    scenes.Lesson { studio, song, .. } = scenes.open_lesson("ich Pech = ʔɪç pɛç", "de")
+    (ich, pech) = (spot(song, 1, 3), spot(song, 2, 3))
+    posted = studio.add_note("Not ʃ", [ich, pech])
+    revised = studio.revise(posted.text_at("id"), marking(["unmark", "add_examples"], ich))
+    expect revised.status() == 200
+    expect json.decode<NoteView>(revised.body).examples.map(place => place.spot) == [pech, ich]
+    expect revised.json_at("description") == posted.json_at("description")
+  })
+}
+
+test "a revision that names a missing spot doesn't even reword the note" {
+  with_server(() => {
+    scenes.Lesson { studio, song, .. } = scenes.open_lesson("ich Pech = ʔɪç pɛç", "de")
+    posted = studio.add_note("Not ʃ", [spot(song, 1, 3), spot(song, 2, 3)])
+    (note, missing) = (posted.text_at("id"), spot(song, 2, 4))
+    body = json.encode(Revision { text: "Forward", add_exceptions: [missing] })
+    refused = studio.revise(note, body)
+    expect refused.status() == 422 and refused.text_at("error") == "no_such_spot"
+    expect refused.json_at("detail") == json.encode(missing)
+    expect studio.get("/notes/{note}").body == posted.body
+  })
+}
+
 data Noted { spot: Spot }
 data Sighting is Json { places: List<Noted> }
 

@@ -91,6 +91,39 @@ test "a consonant that's tied to a vowel is refused, whether its piece is posted
   })
 }
 
+test "a line with both a wrong tie and a forgotten dot is refused for its tie" {
+  with_server(() => {
+    studio = open_studio("cora")
+    for (word, problem) in [
+      ("sw͡aʁeta", "a consonant can't be tied to a vowel after it, so leave the tie out"),
+      ("swaʁeta", "two syllables need a dot or a stress mark between them"),
+    ] {
+      reply = studio.post("/pieces", piece_json("Air", ["mot = {word}"], "fr"))
+      expect reply.status() == 400 and reply.text_at("error") == "bad_lyrics"
+      expect reply.text_at("message") == "line 1: {problem}"
+    }
+  })
+}
+
+test "a tied sound's mark is shown built into the last letter that can take it" {
+  with_server(() => {
+    studio = open_studio("cora")
+    id = studio.add_piece("Song", ["a = ə͡ɪ˞", "b = a˞͡ɪ", "c = l̴͡l"], "en")
+    lines = json.decode<PieceView>(studio.get("/pieces/{id}").body).lines
+    expect lines.map(line => line.sounds.map(sound => sound.symbol)) == [["ɚ͡ɪ"], ["a͡ɪ˞"], ["l͡ɫ"]]
+  })
+}
+
+test "a request can have 128 KiB" {
+  with_server(() => {
+    studio = open_studio("cora")
+    body = piece_json("Lied", ["ich = ʔɪç"])
+    padded = body + " ".repeat(131_072 - body.size)
+    expect studio.post("/pieces", padded).status() == 201
+    expect studio.post("/pieces", padded + " ").status() == 413
+  })
+}
+
 test "a piece can have 5,000 sounds" {
   with_server(() => {
     studio = open_studio("cora")

@@ -33,6 +33,16 @@ test "a student and the coach see their replies, and another student doesn't" {
   })
 }
 
+test "a student can delete the coach's reply in their own thread" {
+  with_server(() => {
+    studio = open_studio("cora")
+    (sam, note) = (studio.enroll("sam"), post_note(studio))
+    id = studio.coach.post("{sam.path}/replies", reply_json(note, "Whisper it")).text_at("id")
+    expect sam.client.delete("{studio.path}/replies/{id}").status() == 204
+    expect studio.get("/replies").int_at("items.size") == 0
+  })
+}
+
 // Two students with the same piece, which has a note on the ç of "ich" and one on the t of "nicht".
 data Lesson { studio: Studio, sam: Student, tia: Student, song: Text, forward: Text, release: Text }
 

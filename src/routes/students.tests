@@ -1,6 +1,6 @@
 import tasks
 import server/scenarios { day, wait }
-import /src/scenes { open_studio, sign_up, with_server }
+import /src/scenes { Lesson, open_lesson, open_studio, reply_json, sign_up, spot, with_server }
 
 with scenarios
 
@@ -74,6 +74,24 @@ test "a student can leave, but can't list, invite or remove others" {
     expect sam.client.delete(tia.path).status() == 404
     expect sam.client.delete(sam.path).status() == 204
     expect studio.get("/students").int_at("items.size") == 1
+  })
+}
+
+test "a student who leaves and enrolls again starts with nothing" {
+  with_server(() => {
+    Lesson { studio, sam, song } = open_lesson("ich = ʔɪç", "de")
+    note = studio.add_note("Not ʃ", [spot(song, 1, 3)]).text_at("id")
+    expect sam.client.post("{sam.path}/replies", reply_json(note, "It's hard")).status() == 201
+    expect sam.schedule("2027-04-01T19:30:00Z", [song]).status() == 201
+    expect sam.client.delete(sam.path).status() == 204
+    expect sam.client.get("{studio.path}/pieces").status() == 404
+
+    expect sam.client.post("{studio.path}/students", studio.invite()).status() == 201
+    shown = sam.client.get(sam.path)
+    expect shown.json_at("pieces") == "[]" and shown.json_at("performances") == "[]"
+    for list in ["passages", "replies"] {
+      expect sam.client.get("{sam.path}/{list}").body == `{"items":[],"next":null}`
+    }
   })
 }
 
