@@ -1,24 +1,19 @@
 // Drafts, from the side of the coach who writes them and of the student who mustn't see them.
-import json { Json }
+import json
 import tasks
-import server/scenarios { Reply, kill, start }
+import server/scenarios { kill, start }
 import server/two_worlds
 import ./diction/lyrics { Spot }
-import ./scenes { Lieder, open_lieder, open_studio, reply_json, spot, with_server }
+import ./scenes {
+  Lieder, Noted, NoteText, Passage, open_lieder, open_studio, reply_json, spot, with_server,
+}
 
 with scenarios
 
-data Noted { spot: Spot, notes: List<Text> }
-data NoteText { id: Text, text: Text }
-data Passage { places: List<Noted>, notes: List<NoteText> }
-data Passages is Json { items: List<Passage> }
-
-fn passages(page: Reply) -> List<Passage> { json.decode<Passages>(page.body).items }
-
-// One passage for each spot, with just this note in it.
+// One passage for each of these spots, with just this note on its ç.
 fn only_at(spots: [Spot], id: Str, text: Str) -> List<Passage> {
   spots.map(it => Passage {
-    places: [Noted { spot: it, notes: [id] }],
+    places: [Noted { spot: it, symbol: "ç", notes: [id] }],
     notes: [NoteText { id, text }],
   })
 }
@@ -31,7 +26,7 @@ test "a draft stays out of a student's passages until it's published" {
     note = posted.text_at("id")
     expect posted.json_at("draft") == "true"
     expect studio.get("/notes").json_at("items.0") == posted.body
-    expect passages(studio.get("/notes/{note}/passages")) == only_at([ich, dich], note, "Hm")
+    expect studio.passages(note) == only_at([ich, dich], note, "Hm")
 
     expect studio.revise(note, `{"text":"Not ʃ"}`).status() == 200
     kill()
@@ -42,7 +37,7 @@ test "a draft stays out of a student's passages until it's published" {
     }
 
     expect studio.revise(note, `{"draft":false}`).json_at("draft") == "false"
-    expect passages(sam.client.get("{sam.path}/passages")) == only_at([ich, dich], note, "Not ʃ")
+    expect sam.passages() == only_at([ich, dich], note, "Not ʃ")
   })
 }
 
@@ -51,8 +46,7 @@ test "a draft is hidden beside a published note, and follows the rules for marks
     Lieder { studio, sam, a, b } = open_lieder()
     draft = studio.add_note("N", [spot(a, 1, 3)], draft: true).text_at("id")
     published = studio.add_note("M", [spot(a, 2, 3)]).text_at("id")
-    expect passages(sam.client.get("{sam.path}/passages"))
-      == only_at([spot(a, 2, 3), spot(b, 1, 3)], published, "M")
+    expect sam.passages() == only_at([spot(a, 2, 3), spot(b, 1, 3)], published, "M")
 
     dich: List<Spot> = [Spot { ..spot(a, 1, 3), line: 2 }]
     clashing = json.object().put("draft", false).put("add_exceptions", dich).finish()
@@ -76,7 +70,7 @@ test "a note that goes back to being a draft keeps its replies, and takes no mor
     first = sam.client.post(path, body).text_at("id")
 
     expect studio.revise(note, `{"draft":true}`).status() == 200
-    expect passages(sam.client.get("{sam.path}/passages")).is_empty()
+    expect sam.passages().is_empty()
     for reader in [sam.client, studio.coach] {
       expect reader.get(path).text_at("items.0.id") == first
     }

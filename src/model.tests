@@ -3,7 +3,9 @@
 import json { Json }
 import server/scenarios { Reply, day, kill, start, wait }
 import ./diction/lyrics { Spot }
-import ./scenes { Student, Studio, open_studio, piece_json, reply_json, with_server }
+import ./scenes {
+  Passage, Student, Studio, open_studio, piece_json, read_pages, reply_json, with_server,
+}
 
 // A word, with what tells its last sound and the vowel before that from the other words'.
 table Word | ipa: Str | traits: Str {
@@ -153,17 +155,10 @@ fn World.expected(self, pupil: Pupil) -> List<Sighting> {
   seen
 }
 
-data SeenPlace { spot: Spot, notes: List<Text> }
-data SeenNote { id: Text, text: Text }
-data SeenPassage { places: List<SeenPlace>, notes: List<SeenNote> }
-data SeenPage is Json { items: List<SeenPassage>, next: Text? }
-
 fn seen_by(student: Student) -> List<Sighting> {
-  var seen = List<Sighting>(), next: Text? = ""
-  while next is some(cursor) {
-    reply = student.client.get("{student.path}/passages?limit=3&from={cursor}")
-    page = json.decode<SeenPage>(reply.body)
-    for passage in page.items {
+  var seen = List<Sighting>()
+  for page in read_pages<Passage>(student.client, "{student.path}/passages", limit: 3) {
+    for passage in page {
       texts = Map.of(passage.notes, note => (note.id, note.text))
       for place in passage.places {
         for id in place.notes {
@@ -171,8 +166,6 @@ fn seen_by(student: Student) -> List<Sighting> {
         }
       }
     }
-
-    next = page.next
   }
 
   seen

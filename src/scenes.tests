@@ -103,15 +103,45 @@ pub fn open_lieder() -> Lieder {
   Lieder { studio, sam, a, b }
 }
 
-data Noted { spot: Spot, symbol: Text, notes: List<Text> }
-data Passage { places: List<Noted> }
-data Passages is json.Json { items: List<Passage> }
+// These are written apart from the server's own types, so that a renamed field fails a test.
+data Page<T> { items: List<T>, next: Text? }
+Page<T: json.Json> is json.Json
+
+pub data Noted { spot: Spot, symbol: Text, notes: List<Text> }
+pub data NoteText { id: Text, text: Text }
+pub data Passage is json.Json { places: List<Noted>, notes: List<NoteText> }
+
+// Follows a list's cursors to its end, and returns the items of each page.
+pub fn read_pages<T: json.Json + Owned>(
+  reader: TestClient,
+  path: Str,
+  limit: Int = 50,
+) -> List<List<T>> {
+  var pages = List<List<T>>(), next: Text? = ""
+  while next is some(cursor) {
+    page = json.decode<Page<T>>(reader.get("{path}?limit={limit}&from={cursor}").body)
+    pages.push(page.items)
+    next = page.next
+  }
+
+  pages
+}
+
+fn first_passages(reader: TestClient, owner_path: Str) -> List<Passage> {
+  json.decode<Page<Passage>>(reader.get("{owner_path}/passages").body).items
+}
+
+pub fn Student.passages(self) -> List<Passage> { first_passages(@client, @path) }
+
+pub fn Studio.passages(self, note: Str) -> List<Passage> {
+  first_passages(@coach, "{@path}/notes/{note}")
+}
+
+pub fn Student.places(self) -> List<Noted> { @passages().flat_map(passage => passage.places) }
 
 // Each place where the student sees the note, as its word's number and its symbol, such as "2 ç".
 pub fn Student.sightings(self, note: Str) -> List<Text> {
-  page = json.decode<Passages>(@client.get("{@path}/passages").body)
-  places = page.items.flat_map(passage => passage.places).filter(place => place.notes.has(note))
-  places.map(place => "{place.spot.word} {place.symbol}")
+  @places().filter(place => place.notes.has(note)).map(place => "{place.spot.word} {place.symbol}")
 }
 
 // A studio with a piece of one line, and a student who has it.

@@ -7,7 +7,9 @@ import server/scenarios { kill, run_command, send_sigterm, start }
 import ./diction/lyrics { Lyrics, Ordinal, Place, stored_line }
 import ./diction/reach { Marks }
 import ./main
-import ./scenes { Lesson, Student, marking, open_lesson, open_studio, piece_json, reply_json, spot }
+import ./scenes {
+  Lesson, Noted, Student, marking, open_lesson, open_studio, piece_json, reply_json, spot,
+}
 import ./state { InStudio, Note, Piece, Reply, State, database, set_phonetics_version }
 
 with scenarios
@@ -42,15 +44,6 @@ fn put_old_note(edit state: State, studio: Str, example: Place, exceptions: [Pla
   state.notes.put((studio, "old"), Private(studio, Note { text: "Hm", reach: Frozen.of(found) }))
 }
 
-data Noted { spot: lyrics.Spot, notes: List<Text> }
-data Passage { places: List<Noted> }
-data Passages is json.Json { items: List<Passage> }
-
-fn noted_for(student: Student) -> List<Noted> {
-  page = json.decode<Passages>(student.client.get("{student.path}/passages").body)
-  page.items.flat_map(passage => passage.places)
-}
-
 // Version 1 kept the mark above the y as a symbol of its own.
 fn add_note_from_version_1(edit state: State, key: InStudio) {
   line = stored_line("eu", "ɔy\u{311}")
@@ -68,7 +61,8 @@ test "a note from before two spellings were read as one reaches both once the se
     for song in songs { sam.learn(song) }
 
     restart_on_old_data()
-    expect noted_for(sam) == songs.map(song => Noted { spot: spot(song, 1, 2), notes: ["old"] })
+    expect sam.places()
+      == songs.map(song => Noted { spot: spot(song, 1, 2), symbol: "y\u{32f}", notes: ["old"] })
   })
 }
 
@@ -383,7 +377,7 @@ test "a line that was stored with a forgotten dot can be read, and keeps its not
     expect sam.client.get(path).text_at("lines.0.ipa") == "ˈfraʊ̯ən"
     expect studio.coach.patch("{studio.path}/notes/old", `{"text":"Light"}`).status() == 200
     expect studio.get("/notes/old").text_at("examples.0.symbol") == "ə"
-    expect noted_for(sam) == [Noted { spot: spot(song, 1, 5), notes: ["old"] }]
+    expect sam.places() == [Noted { spot: spot(song, 1, 5), symbol: "ə", notes: ["old"] }]
   })
 }
 

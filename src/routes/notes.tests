@@ -147,12 +147,8 @@ test "a revision that names a missing spot doesn't even reword the note" {
   })
 }
 
-data Noted { spot: Spot }
-data Sighting is Json { places: List<Noted> }
-
 fn appearances(studio: scenes.Studio, note: Str) -> List<Spot> {
-  page = json.decode<Page<Sighting>>(studio.get("/notes/{note}/passages").body)
-  page.items.flat_map(found => found.places.map(place => place.spot))
+  studio.passages(note).flat_map(found => found.places.map(place => place.spot))
 }
 
 fn moving(from: Spot, to: Spot) -> Text {

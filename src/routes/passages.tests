@@ -1,17 +1,16 @@
 import time
 import server/scenarios { Reply, day, wait }
 import /src/diction/lyrics { Spot }
-import /src/scenes { Student, open_studio, piece_json, spot, with_server }
+import /src/scenes { Student, open_studio, piece_json, read_pages, spot, with_server }
 
 with scenarios
 
-// Lists each passage as its piece's title, its line and the words that have notes.
-fn outline(reply: Reply) -> List<Text> {
-  json.decode<Page<Passage>>(reply.body).items.map(found => {
-    words = found.places.map(place => place.word)
-    "{found.title} {found.line}: {words.join(" ")}"
-  })
+// A passage as its piece's title, its line and the words that have notes.
+fn summary(found: Passage) -> Text {
+  "{found.title} {found.line}: {found.places.map(place => place.word).join(" ")}"
 }
+
+fn outline(reply: Reply) -> List<Text> { json.decode<Page<Passage>>(reply.body).items.map(summary) }
 
 fn seen_by(student: Student) -> List<Text> {
   outline(student.client.get("{student.path}/passages"))
@@ -115,16 +114,10 @@ test "pages of any size have each passage once" {
       ["A", "B"].map(title => studio.add_piece(title, ["ich = ʔɪç", "dich = dɪç", "du = duː"]))
     for song in songs { sam.learn(song) }
     expect studio.add_note("Not ʃ", [spot(songs[0], 1, 3)]).status() == 201
+    whole: List<Text> = ["A 1: ich", "A 2: dich", "B 1: ich", "B 2: dich"]
     for limit in 1..=5 {
-      var seen = List<Text>(), next: Text? = ""
-      while next is some(cursor) {
-        reply = sam.client.get("{sam.path}/passages?limit={limit}&from={cursor}")
-        expect outline(reply).size == min(limit, 4 - seen.size)
-        seen += outline(reply)
-        next = json.decode<Page<Passage>>(reply.body).next
-      }
-
-      expect seen == ["A 1: ich", "A 2: dich", "B 1: ich", "B 2: dich"]
+      pages = read_pages<Passage>(sam.client, "{sam.path}/passages", limit)
+      expect pages.map(page => page.map(summary)) == whole.chunks(limit).map(page => copy page)
     }
 
     second_page = sam.client.get("{sam.path}/passages?limit=1").text_at("next")
@@ -152,13 +145,8 @@ test "a page that ends early for its work loses no passage" {
     examples = [1, 2, 250].map(sound => spot(first, 1, Ordinal(sound)))
     for _ in 0..40 { expect studio.add_note("Legato", examples).status() == 201 }
 
-    var pages = List<Text>(), next: Text? = ""
-    while next is some(cursor) {
-      page = json.decode<Page<Passage>>(sam.client.get("{sam.path}/passages?from={cursor}").body)
-      pages.push(page.items.map(found => "{found.title}{found.line}").join(" "))
-      next = page.next
-    }
-
+    pages = read_pages<Passage>(sam.client, "{sam.path}/passages")
+      .map(page => page.map(found => "{found.title}{found.line}").join(" "))
     expect pages == ["A1", "A2 A3", "A5 A6", "B1 B2", ""]
   })
 }

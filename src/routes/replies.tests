@@ -2,7 +2,9 @@ import tasks
 import server/scenarios { TestClient, anonymous, kill, start }
 import server/two_worlds
 import /src/diction/lyrics { Spot }
-import /src/scenes { Student, Studio, open_studio, piece_json, reply_json, spot, with_server }
+import /src/scenes {
+  Student, Studio, open_studio, piece_json, read_pages, reply_json, spot, with_server,
+}
 
 with scenarios
 
@@ -56,18 +58,11 @@ fn open_lesson() -> Lesson {
   Lesson { studio, sam, tia, song, forward, release }
 }
 
-// Follows a list to its end.
+// Returns a whole list of replies, and expects each page before its last to be full.
 fn listed(reader: TestClient, owner_path: Str, limit: Int = 50) -> List<ReplyView> {
-  var items = List<ReplyView>(), next: Text? = ""
-  while next is some(cursor) {
-    sent = reader.get("{owner_path}/replies?limit={limit}&from={cursor}")
-    page = json.decode<Page<ReplyView>>(sent.body)
-    expect page.items.size == limit or page.next is none
-    items.extend(page.items)
-    next = page.next
-  }
-
-  items
+  pages = read_pages<ReplyView>(reader, "{owner_path}/replies", limit)
+  expect pages[..pages.size - 1].all(page => page.size == limit)
+  pages.flat_map(page => page)
 }
 
 test "a reply is shown in the same way when it's posted and in both lists" {
