@@ -22,14 +22,14 @@ fn set_up_customer(name: Str) -> Customer {
   song = studio.add_piece("{name}'s draft", ["ich = ʔɪç"])
   line = "ich dich mich ach doch = ʔɪç dɪç mɪç ʔax dɔx"
   revised = piece_json("{name}'s song", [line, line])
-  expect studio.coach.put("{studio.path}/pieces/{song}", revised).status() == 200
+  expect studio.revise_piece(song, revised).status() == 200
   endings = List.filled_by(5, index => spot(song, index + 1, 3))
   note = studio.add_note("{name}'s note", endings[..3], endings[3..]).text_at("id")
   marks = json.object()
     .put("unmark", endings[1..])
     .put("add_examples", endings[..2])
     .put("add_exceptions", endings[3..])
-  expect studio.coach.patch("{studio.path}/notes/{note}", marks.finish()).status() == 200
+  expect studio.revise(note, marks.finish()).status() == 200
   for singer in [student, leaver] {
     singer.learn(song)
     expect singer.client.delete("{singer.path}/pieces/{song}").status() == 204

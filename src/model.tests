@@ -263,9 +263,7 @@ fn World.revise<T: Json>(edit self, field: Str, value: T, change: fn(edit Note))
 fn World.send_revision(edit self, body: Str, change: fn(edit Note)) {
   var note = @notes.last() else return
   change(edit note)
-  if @expect_verdict(note, @studio.coach.patch("{@studio.path}/notes/{note.id}", body)) {
-    @notes[@notes.size - 1] = note
-  }
+  if @expect_verdict(note, @studio.revise(note.id, body)) { @notes[@notes.size - 1] = note }
 }
 
 // Compares the latest note's suggestions with the model's, and returns them.
@@ -336,8 +334,7 @@ fn World.act(edit self, action: Action) {
       words[mark.position] = word
       is_marked = @notes.any(note => note.examples.has(mark) or note.exceptions.has(mark))
       is_refused = is_marked and word != @word(mark)
-      path = "{@studio.path}/pieces/{@ids[Int(mark.song)]}"
-      status = @studio.coach.put(path, song_json(mark.song, words)).status()
+      status = @studio.revise_piece(@ids[Int(mark.song)], song_json(mark.song, words)).status()
       expect status == if is_refused { 409 } else { 200 }
       if not is_refused { @words[Int(mark.song)] = words }
     }

@@ -44,7 +44,7 @@ test "a rising tone isn't a falling one" {
 
     for (first, status) in [("siː˥˧", 409), ("si˧˥ː", 200)] {
       revised = piece_json("Song", ["史 詩 = {first} siː˥˧"], "yue")
-      expect studio.coach.put("{studio.path}/pieces/{song}", revised).status() == status
+      expect studio.revise_piece(song, revised).status() == status
     }
 
     dipping = studio.add_piece("Horse", ["馬 = ma˨˩˦"], "cmn")

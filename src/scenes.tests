@@ -55,6 +55,10 @@ pub fn Studio.add_piece(self, title: Str, lines: [Str], language: Str = "de") ->
   @post("/pieces", piece_json(title, lines, language)).text_at("id")
 }
 
+pub fn Studio.revise_piece(self, piece: Str, body: Str) -> Reply {
+  @coach.put("{@path}/pieces/{piece}", body)
+}
+
 pub fn Student.learn(self, piece: Str) {
   expect @client.put("{@path}/pieces/{piece}", "").status() == 204
 }

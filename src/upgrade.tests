@@ -209,15 +209,14 @@ test "the coach is told of marks that an update made clash, and can work with th
       expect studio.revise("old", body).status() == 200
     }
 
-    path = "{studio.path}/pieces/{song}"
-    expect studio.coach.put(path, piece_json("New", [line], "en")).status() == 200
+    expect studio.revise_piece(song, piece_json("New", [line], "en")).status() == 200
     kill()
     start([])
     expect studio.get("/notes/old").json_at("clashes") == shown.json_at("clashes")
     expect sam.sightings("old").is_empty()
 
     with_boy = piece_json("New", ["boy beer = bɔ͡ɪ bɪ˞͡ə"], "en")
-    expect studio.coach.put(path, with_boy).status() == 409
+    expect studio.revise_piece(song, with_boy).status() == 409
     widened = studio.revise("old", marking(["add_examples"], spot(song, 1, 1)))
     expect widened.status() == 409 and widened.text_at("error") == "clash"
 
@@ -350,10 +349,9 @@ test "an updated note has its marks, and the clashes that posting them gets" (no
       expect studio.get("/replies").text_at("items.0.id") == reply
 
       // A word can be changed just if it isn't marked.
-      path = "{studio.path}/pieces/{song}"
-      revised = studio.coach.put(path, piece_json("New", [endings.replace("liːt", "liːs")]))
+      revised = studio.revise_piece(song, piece_json("New", [endings.replace("liːt", "liːs")]))
       expect revised.status() == if note.roles[4] == :unmarked { 200 } else { 409 }
-      expect studio.coach.put(path, piece_json("New", [endings])).status() == 200
+      expect studio.revise_piece(song, piece_json("New", [endings])).status() == 200
     },
   )
 }
@@ -373,9 +371,9 @@ test "a line that was stored with a forgotten dot can be read, and keeps its not
 
     restart_on_old_data()
     path = "{studio.path}/pieces/{song}"
-    expect studio.coach.put(path, piece_json("New", ["Frauen = ˈfraʊ̯ən"])).status() == 400
+    expect studio.revise_piece(song, piece_json("New", ["Frauen = ˈfraʊ̯ən"])).status() == 400
     expect sam.client.get(path).text_at("lines.0.ipa") == "ˈfraʊ̯ən"
-    expect studio.coach.patch("{studio.path}/notes/old", `{"text":"Light"}`).status() == 200
+    expect studio.revise("old", `{"text":"Light"}`).status() == 200
     expect studio.get("/notes/old").text_at("examples.0.symbol") == "ə"
     expect sam.places() == [Noted { spot: spot(song, 1, 5), symbol: "ə", notes: ["old"] }]
   })
@@ -394,7 +392,7 @@ test "a line that was stored with a consonant tied to a vowel can be read, and k
 
     restart_on_old_data()
     path = "{studio.path}/pieces/{song}"
-    expect studio.coach.put(path, piece_json("New", ["soir = sw͡aʁ"], "fr")).status() == 400
+    expect studio.revise_piece(song, piece_json("New", ["soir = sw͡aʁ"], "fr")).status() == 400
     expect sam.client.get(path).text_at("lines.0.sounds.1.symbol") == "w͡a"
     expect studio.get("/notes/old").text_at("examples.0.symbol") == "ʁ"
     expect sam.sightings("old") == ["1 ʁ"]

@@ -1,6 +1,8 @@
 import tasks
 import server/scenarios
-import /src/scenes { marking, open_studio, piece_json, reply_json, spot, with_server }
+import /src/scenes {
+  Lesson, marking, open_lesson, open_studio, piece_json, reply_json, spot, with_server,
+}
 
 with scenarios
 
@@ -96,9 +98,9 @@ test "lyrics can be revised, but not from under a mark" {
     song = studio.add_piece("Lied", [endings])
     expect studio.add_note("Unvoiced", [spot(song, 1, 3)], [spot(song, 2, 3)]).status() == 201
     path = "{studio.path}/pieces/{song}"
-    expect studio.coach.put(path, piece_json("Lied", ["Tod, Lob! = toːt loːp"])).status() == 200
-    expect studio.coach.put(path, piece_json("Lied", ["Tod Lob = toːt loːt"])).status() == 409
-    expect studio.coach.put(path, piece_json("Lied", [endings], "nl")).status() == 409
+    expect studio.revise_piece(song, piece_json("Lied", ["Tod, Lob! = toːt loːp"])).status() == 200
+    expect studio.revise_piece(song, piece_json("Lied", ["Tod Lob = toːt loːt"])).status() == 409
+    expect studio.revise_piece(song, piece_json("Lied", [endings], "nl")).status() == 409
     expect studio.coach.delete(path).status() == 409
   })
 }
@@ -108,15 +110,15 @@ test "an example widens a note, and has to be unmarked to become an exception" {
     studio = open_studio("cora")
     song = studio.add_piece("Lied", [endings])
     (tod, lob) = (spot(song, 1, 3), spot(song, 2, 3))
-    path = "{studio.path}/notes/{studio.add_note("Unvoiced", [tod]).text_at("id")}"
-    widened = studio.coach.patch(path, marking(["add_examples"], lob))
+    note = studio.add_note("Unvoiced", [tod]).text_at("id")
+    widened = studio.revise(note, marking(["add_examples"], lob))
     expect not widened.json_at("description.sound").contains("symbol")
 
-    expect studio.coach.patch(path, marking(["add_exceptions"], lob)).text_at("error") == "clash"
-    expect studio.coach.patch(path, marking(["add_examples"], lob)).body == widened.body
+    expect studio.revise(note, marking(["add_exceptions"], lob)).text_at("error") == "clash"
+    expect studio.revise(note, marking(["add_examples"], lob)).body == widened.body
 
-    expect studio.coach.patch(path, `{"text":"Crisp"}`).int_at("examples.size") == 2
-    narrowed = studio.coach.patch(path, marking(["unmark", "add_exceptions"], lob))
+    expect studio.revise(note, `{"text":"Crisp"}`).int_at("examples.size") == 2
+    narrowed = studio.revise(note, marking(["unmark", "add_exceptions"], lob))
     expect narrowed.text_at("description.sound.symbol") == "t"
     expect narrowed.text_at("text") == "Crisp" and narrowed.text_at("exceptions.0.word") == "Lob"
   })
@@ -124,7 +126,7 @@ test "an example widens a note, and has to be unmarked to become an exception" {
 
 test "an example that is unmarked and added again goes last, and the description stays" {
   with_server(() => {
-    scenes.Lesson { studio, song, .. } = scenes.open_lesson("ich Pech = ʔɪç pɛç", "de")
+    Lesson { studio, song, .. } = open_lesson("ich Pech = ʔɪç pɛç", "de")
     (ich, pech) = (spot(song, 1, 3), spot(song, 2, 3))
     posted = studio.add_note("Not ʃ", [ich, pech])
     revised = studio.revise(posted.text_at("id"), marking(["unmark", "add_examples"], ich))
@@ -136,7 +138,7 @@ test "an example that is unmarked and added again goes last, and the description
 
 test "a revision that names a missing spot doesn't even reword the note" {
   with_server(() => {
-    scenes.Lesson { studio, song, .. } = scenes.open_lesson("ich Pech = ʔɪç pɛç", "de")
+    Lesson { studio, song, .. } = open_lesson("ich Pech = ʔɪç pɛç", "de")
     posted = studio.add_note("Not ʃ", [spot(song, 1, 3), spot(song, 2, 3)])
     (note, missing) = (posted.text_at("id"), spot(song, 2, 4))
     body = json.encode(Revision { text: "Forward", add_exceptions: [missing] })
@@ -165,14 +167,14 @@ test "a note moves off its first spot with its replies, so that a line can go ab
     note = studio.add_note("Not ʃ", [ich], [ach]).text_at("id")
     reply = sam.client.post("{sam.path}/replies", reply_json(note, "It's hard")).text_at("id")
 
-    revised = studio.coach.patch("{studio.path}/notes/{note}", moving(ich, dich))
+    revised = studio.revise(note, moving(ich, dich))
     expect revised.status() == 200
     moved = json.decode<NoteView>(revised.body)
     expect moved.id == note and moved.examples.map(place => place.spot) == [dich]
     expect moved.exceptions.map(place => place.spot) == [ach]
 
     corrected = piece_json("A", ["ach = ʔax", "ich = ʔɪç"])
-    expect studio.coach.put("{studio.path}/pieces/{first}", corrected).status() == 200
+    expect studio.revise_piece(first, corrected).status() == 200
     expect appearances(studio, note) == [Spot { ..ich, line: 2 }, dich]
     expect sam.client.get("{sam.path}/replies").text_at("items.0.id") == reply
   })
@@ -184,14 +186,14 @@ test "a note keeps an example and its language" {
     ich = spot(studio.add_piece("Lied", ["ich = ʔɪç"]), 1, 3)
     io = spot(studio.add_piece("Aria", ["io = ˈi.o"], "it"), 1, 1)
     posted = studio.add_note("Not ʃ", [ich])
-    path = "{studio.path}/notes/{posted.text_at("id")}"
+    note = posted.text_at("id")
 
-    emptied = studio.coach.patch(path, marking(["unmark"], ich))
+    emptied = studio.revise(note, marking(["unmark"], ich))
     expect emptied.status() == 409 and emptied.text_at("error") == "no_examples"
-    translated = studio.coach.patch(path, moving(ich, io))
+    translated = studio.revise(note, moving(ich, io))
     expect translated.status() == 422 and translated.text_at("error") == "other_language"
     expect translated.text_at("detail.word") == "io"
-    expect studio.coach.get(path).body == posted.body
+    expect studio.get("/notes/{note}").body == posted.body
   })
 }
 
@@ -202,8 +204,7 @@ test "a note narrows to the examples that remain after its first" {
     (ich, nicht, bricht) = (spot(song, 1, 3), spot(song, 2, 3), spot(song, 3, 4))
     note = studio.add_note("Not ʃ", [ich, nicht]).text_at("id")
     expect appearances(studio, note) == [ich, nicht, bricht]
-    path = "{studio.path}/notes/{note}"
-    expect studio.coach.patch(path, marking(["unmark"], ich)).status() == 200
+    expect studio.revise(note, marking(["unmark"], ich)).status() == 200
     expect appearances(studio, note) == [nicht, bricht]
   })
 }
@@ -217,11 +218,12 @@ test "a piece that has only an exception is protected until that is unmarked" {
     pech = Spot { ..spot(other, 1, 3), line: 500 }
     note = studio.add_note("Not ʃ", [spot(source, 1, 3)], [pech]).text_at("id")
     path = "{studio.path}/pieces/{other}"
-    expect studio.coach.put(path, piece_json("New", lines[1..] + ["Pech = pɛç"])).status() == 200
-    expect studio.coach.put(path, piece_json("New", lines)).status() == 409
+    retitled = piece_json("New", lines[1..] + ["Pech = pɛç"])
+    expect studio.revise_piece(other, retitled).status() == 200
+    expect studio.revise_piece(other, piece_json("New", lines)).status() == 409
     expect studio.coach.delete(path).status() == 409
 
-    unmarked = studio.coach.patch("{studio.path}/notes/{note}", marking(["unmark"], pech))
+    unmarked = studio.revise(note, marking(["unmark"], pech))
     expect unmarked.int_at("exceptions.size") == 0
     expect studio.coach.delete(path).status() == 204
   })
@@ -231,13 +233,13 @@ test "when two marks that clash are sent at once, only one is kept" {
   with_server(() => {
     studio = open_studio("cora")
     song = studio.add_piece("Lied", [endings])
-    path = "{studio.path}/notes/{studio.add_note("Unvoiced", [spot(song, 1, 3)]).text_at("id")}"
+    note = studio.add_note("Unvoiced", [spot(song, 1, 3)]).text_at("id")
     bodies = [
       marking(["add_examples"], spot(song, 2, 3)),
       marking(["add_exceptions"], spot(song, 3, 3)),
     ]
     statuses = simulate(only: [], () => {
-      tasks.map_index(2, i => studio.coach.patch(path, bodies[i]).status())
+      tasks.map_index(2, i => studio.revise(note, bodies[i]).status())
     })
 
     expect statuses.sorted() == [200, 409]

@@ -210,11 +210,10 @@ test "a student is told to start again if a line is removed between two pages" {
     sams_next = "{sam.path}/passages?from={first.text_at("next")}"
     coachs_cursor = studio.get("/notes/{note}/passages?limit=2").text_at("next")
 
-    path = "{studio.path}/pieces/{song}"
-    expect studio.coach.put(path, piece_json("C", lines)).status() == 200
+    expect studio.revise_piece(song, piece_json("C", lines)).status() == 200
     expect outline(sam.client.get(sams_next)) == ["C 2: dich", "C 3: mich"]
 
-    expect studio.coach.put(path, piece_json("C", lines[1..])).status() == 200
+    expect studio.revise_piece(song, piece_json("C", lines[1..])).status() == 200
     for refused in [
       sam.client.get(sams_next),
       studio.get("/notes/{note}/passages?from={coachs_cursor}"),
@@ -267,7 +266,7 @@ test "however a song is revised, a cursor loses nothing or says to start again" 
 
     for (revised, language) in [(other_verse, "de"), (verse, "nl"), (verse, "de")] {
       body = verse_json("Retitled", revised, language)
-      expect studio.coach.put("{studio.path}/pieces/{songs[1]}", body).status() == 200
+      expect studio.revise_piece(songs[1], body).status() == 200
       has_changed = revised != verse or language != "de"
       for index, cursor in cursors {
         (seen, unseen) = (whole[..index + 1], whole[index + 1..])

@@ -10,7 +10,7 @@ test "a piece is stored, shown with its spots, revised and deleted" {
     path = "{studio.path}/pieces/{id}"
     expect studio.coach.get(path).json_at("lines.0.sounds.4")
       == `{"word":2,"sound":2,"symbol":"iː"}`
-    expect studio.coach.put(path, piece_json("Ich", ["Ich = ʔɪç"])).status() == 200
+    expect studio.revise_piece(id, piece_json("Ich", ["Ich = ʔɪç"])).status() == 200
     expect studio.get("/pieces").text_at("items.0.title") == "Ich"
     expect studio.coach.delete(path).status() == 204
     expect studio.coach.get(path).status() == 404
@@ -52,10 +52,10 @@ test "the coach is told which line can't be read, and why" {
 test "a line with a forgotten dot is refused, whether its piece is posted or revised" {
   with_server(() => {
     studio = open_studio("cora")
-    path = "{studio.path}/pieces/{studio.add_piece("Lied", ["ich = ʔɪç"])}"
+    song = studio.add_piece("Lied", ["ich = ʔɪç"])
     for word in "ˈfraʊ̯ən ˈfra͡ʊən ˈzeːn̩ faɪ̯ə".words() {
       body = piece_json("Lied", ["ich = ʔɪç", "Wort = {word}"])
-      for reply in [studio.post("/pieces", body), studio.coach.put(path, body)] {
+      for reply in [studio.post("/pieces", body), studio.revise_piece(song, body)] {
         expect reply.status() == 400 and reply.text_at("error") == "bad_lyrics"
         expect reply.text_at("message")
           == "line 2: two syllables need a dot or a stress mark between them"
@@ -65,7 +65,7 @@ test "a line with a forgotten dot is refused, whether its piece is posted or rev
     for word in "ˈfraʊ̯.ən ˈzeː.n̩ maɪn maːi deːɐ̯ ˈmi̯ɛi̯ faɪə faɪ̯ə̯ ˈɡeːən".words() {
       body = piece_json("Lied", ["Wort = {word}"])
       expect studio.post("/pieces", body).status() == 201
-      expect studio.coach.put(path, body).status() == 200
+      expect studio.revise_piece(song, body).status() == 200
     }
   })
 }
@@ -73,10 +73,10 @@ test "a line with a forgotten dot is refused, whether its piece is posted or rev
 test "a consonant that's tied to a vowel is refused, whether its piece is posted or revised" {
   with_server(() => {
     studio = open_studio("cora")
-    path = "{studio.path}/pieces/{studio.add_piece("Lied", ["ich = ʔɪç"])}"
+    song = studio.add_piece("Lied", ["ich = ʔɪç"])
     for word in "sw͡aʁ ˈpj͡eː.de".words() {
       body = piece_json("Lied", ["ich = ʔɪç", "mot = {word}"])
-      for reply in [studio.post("/pieces", body), studio.coach.put(path, body)] {
+      for reply in [studio.post("/pieces", body), studio.revise_piece(song, body)] {
         expect reply.status() == 400 and reply.text_at("error") == "bad_lyrics"
         expect reply.text_at("message")
           == "line 2: a consonant can't be tied to a vowel after it, so leave the tie out"
@@ -86,7 +86,7 @@ test "a consonant that's tied to a vowel is refused, whether its piece is posted
     for word in "swaʁ su̯͡aʁ œ͡j t͡sa".words() {
       body = piece_json("Lied", ["mot = {word}"])
       expect studio.post("/pieces", body).status() == 201
-      expect studio.coach.put(path, body).status() == 200
+      expect studio.revise_piece(song, body).status() == 200
     }
   })
 }
