@@ -3,7 +3,8 @@ import server/scenarios { TestClient, anonymous, kill, start }
 import server/two_worlds
 import /src/diction/lyrics { Spot }
 import /src/scenes {
-  Student, Studio, open_studio, piece_json, read_pages, reply_json, spot, with_server,
+  Lesson, Student, Studio, open_lesson, open_studio, piece_json, read_pages, reply_json, spot,
+  with_server,
 }
 
 with scenarios
@@ -45,17 +46,17 @@ test "a student can delete the coach's reply in their own thread" {
   })
 }
 
-// Two students with the same piece, which has a note on the ç of "ich" and one on the t of "nicht".
-data Lesson { studio: Studio, sam: Student, tia: Student, song: Text, forward: Text, release: Text }
+// A lesson with a second student. Their piece has a note on the ç of "ich", and one on the t of
+// "nicht".
+data Duet { studio: Studio, sam: Student, tia: Student, song: Text, forward: Text, release: Text }
 
-fn open_lesson() -> Lesson {
-  studio = open_studio("cora")
-  (sam, tia) = (studio.enroll("sam"), studio.enroll("tia"))
-  song = studio.add_piece("Lied", ["ich nicht = ʔɪç nɪçt"])
-  for student in [sam, tia] { student.learn(song) }
+fn open_duet() -> Duet {
+  Lesson { studio, sam, song } = open_lesson("ich nicht = ʔɪç nɪçt", "de")
+  tia = studio.enroll("tia")
+  tia.learn(song)
   forward = studio.add_note("Keep it forward.", [spot(song, 1, 3)]).text_at("id")
   release = studio.add_note("Release the t.", [spot(song, 2, 4)]).text_at("id")
-  Lesson { studio, sam, tia, song, forward, release }
+  Duet { studio, sam, tia, song, forward, release }
 }
 
 // Returns a whole list of replies, and expects each page before its last to be full.
@@ -67,7 +68,7 @@ fn listed(reader: TestClient, owner_path: Str, limit: Int = 50) -> List<ReplyVie
 
 test "a reply is shown in the same way when it's posted and in both lists" {
   with_server(() => {
-    Lesson { studio, sam, forward, .. } = open_lesson()
+    Duet { studio, sam, forward, .. } = open_duet()
     posted = sam.client.post("{sam.path}/replies", reply_json(forward, "I lose it."))
     expect posted.status() == 201 and posted.text_at("text") == "I lose it."
     expect posted.text_at("note_text") == "Keep it forward."
@@ -80,7 +81,7 @@ test "a reply is shown in the same way when it's posted and in both lists" {
 
 test "each reply is shown with its own thread, even if the coach wrote it" {
   with_server(() => {
-    Lesson { studio, sam, tia, forward, release, .. } = open_lesson()
+    Duet { studio, sam, tia, forward, release, .. } = open_duet()
     expect tia.client.post("{tia.path}/replies", reply_json(release, "How?")).status() == 201
     expect sam.client.post("{sam.path}/replies", reply_json(forward, "I lose it.")).status() == 201
     answer = studio.coach.post("{tia.path}/replies", reply_json(release, "Gently."))
@@ -99,7 +100,7 @@ test "each reply is shown with its own thread, even if the coach wrote it" {
 
 test "a reply shows its note's latest wording, and not one that was refused" {
   with_server(() => {
-    Lesson { studio, sam, song, forward, .. } = open_lesson()
+    Duet { studio, sam, song, forward, .. } = open_duet()
     posted = sam.client.post("{sam.path}/replies", reply_json(forward, "I lose it."))
     shown = ReplyView {
       ..json.decode<ReplyView>(posted.body),
@@ -128,7 +129,7 @@ fn expect_only_reply(studio: Studio, student: Student, reply: ReplyView) {
 
 test "a reply shows its note's text after the piece is dropped" {
   with_server(() => {
-    Lesson { sam, song, forward, .. } = open_lesson()
+    Duet { sam, song, forward, .. } = open_duet()
     expect sam.client.post("{sam.path}/replies", reply_json(forward, "I lose it.")).status() == 201
     expect sam.client.delete("{sam.path}/pieces/{song}").status() == 204
     expect sam.client.get("{sam.path}/passages").int_at("items.size") == 0
@@ -138,7 +139,7 @@ test "a reply shows its note's text after the piece is dropped" {
 
 test "a repeated post keeps the first wording, while the list has the new one" {
   with_server(() => {
-    Lesson { studio, sam, forward, .. } = open_lesson()
+    Duet { studio, sam, forward, .. } = open_duet()
     (sender, body) = (sam.client.with_header("idempotency-key", "a"), reply_json(forward, "Hm"))
     first = sender.post("{sam.path}/replies", body)
     expect studio.revise(forward, `{"text":"Smile."}`).status() == 200
@@ -152,7 +153,7 @@ test "a repeated post keeps the first wording, while the list has the new one" {
 
 test "a long note is shown whole, and doesn't shorten a page" {
   with_server(() => {
-    Lesson { studio, sam, song, .. } = open_lesson()
+    Duet { studio, sam, song, .. } = open_duet()
     longest = "𝄞".repeat(2_000)
     for _ in 0..5 {
       body = reply_json(studio.add_note(longest, [spot(song, 1, 3)]).text_at("id"), "Hm")
