@@ -1,7 +1,7 @@
 // These tests break each rule in `State.rules` on purpose. The routes never do, so nothing else
 // would notice if a rule were weakened or removed.
 import tasks
-import ./diction/lyrics { Language, Line }
+import ./diction/lyrics { Language, Line, Ordinal, Spot }
 import ./diction/reach { Marks }
 import ./diction/repertoire { Performance }
 
@@ -180,47 +180,72 @@ test "reading 1,000 notes of 50 marks takes under 1 MB" {
   expect count == 1_000
 }
 
-// Adds a note on the first "eu", whose second sound is stored as version 1 spelled it.
-fn state_with_old_note(has_exception: Bool) -> State {
-  var state = State {}
+// A word's number in a piece's first line, and a sound's number in that word.
+pub type Mark = (Ordinal, Ordinal)
+
+// Stores the note "old" on this piece, as a release that misread its sounds would have.
+pub fn put_old_note(
+  edit state: State,
+  piece_key: InStudio,
+  examples: [Mark],
+  exceptions: [Mark],
+  misread: fn(edit Place),
+) {
+  (studio, piece) = piece_key
+  sung = state.pieces.get(piece_key)?.read(private_rows.read_as(studio))?.lyrics
+    else panic("the piece is stored first")
+  places = (examples + exceptions).map(((word, sound)) => {
+    var place = sung.place_at(Spot { piece, line: 1, word, sound }) else panic("that's in the line")
+    misread(edit place)
+    place
+  })
+
+  marks = Marks { examples: places[..examples.size], exceptions: places[examples.size..] }
+  :found(found) = reach.find(marks) else panic("these marks agreed")
+  state.notes.put((studio, "old"), Private(studio, Note { text: "Hm", reach: Frozen.of(found) }))
+}
+
+// Version 1 kept the mark above the y as a symbol of its own. The first word is spelled that way.
+pub fn misread_first_eu(edit place: Place) {
+  if place.spot.word == 1 { place.description.sound.symbol = "y\u{311}" }
+}
+
+fn state_from_version_1(exceptions: [Mark]) -> State {
+  var state = State { phonetics_version: 1 }
   sung = Lyrics { language: "de", lines: [Line("eu eu", "ɔy\u{311} ɔy\u{32f}")] }
   state.pieces.put(("cora", "song"), Private("cora", Piece { title: "Lied", lyrics: sung }))
-  var places = sung.places("song", 1)
-  places[1].description.sound.symbol = "y\u{311}"
-  marks = Marks { examples: [places[1]], exceptions: if has_exception { [places[3]] } else { [] } }
-  :found(found) = reach.find(marks) else panic("the spellings differ")
-  state.notes.put(("cora", "note"), Private("cora", Note { text: "Late", reach: Frozen.of(found) }))
+  put_old_note(edit state, ("cora", "song"), [(1, 2)], exceptions, misread_first_eu)
   state
 }
 
 test "an old note is read again, and then reaches both spellings" {
-  var state = state_with_old_note(false)
-  note = try state.reread_note(("cora", "note"))
+  var state = state_from_version_1([])
+  note = try state.reread_note(("cora", "old"))
   places = sample_lyrics(each("ɔy\u{311}", "ɔy\u{32f}")).places("aria", 1)
-  expect note.text == "Late" and note.reach.includes(places[1])
+  expect note.text == "Hm" and note.reach.includes(places[1])
 
-  state.notes.put(("cora", "note"), Private("cora", note))
-  expect state.has_marked_places(("cora", "song")) and state.reread_note(("cora", "note")) is none
+  state.notes.put(("cora", "old"), Private("cora", note))
+  expect state.has_marked_places(("cora", "song")) and state.reread_note(("cora", "old")) is none
 }
 
 test "an old note doesn't lose an exception that only differed in its spelling" {
-  var state = state_with_old_note(true)
-  was = try state.notes.get(("cora", "note"))?.read(private_rows.read_as("cora"))
-  note = try state.reread_note(("cora", "note"))
+  var state = state_from_version_1([(2, 2)])
+  was = try state.notes.get(("cora", "old"))?.read(private_rows.read_as("cora"))
+  note = try state.reread_note(("cora", "old"))
   expect note.reach == was.reach and note.marks().exceptions == was.marks().exceptions
   expect note.clashes().map(clash => clash.exception) == was.marks().exceptions
 
-  state.notes.put(("cora", "note"), Private("cora", note))
-  expect state.has_marked_places(("cora", "song")) and state.reread_note(("cora", "note")) is none
+  state.notes.put(("cora", "old"), Private("cora", note))
+  expect state.has_marked_places(("cora", "song")) and state.reread_note(("cora", "old")) is none
 }
 
 test "a note's clashes end once an update tells its marks apart again" {
-  var state = state_with_old_note(true)
-  state.notes.put(("cora", "note"), Private("cora", try state.reread_note(("cora", "note"))))
+  var state = state_from_version_1([(2, 2)])
+  state.notes.put(("cora", "old"), Private("cora", try state.reread_note(("cora", "old"))))
   sung = Lyrics { language: "de", lines: [Line("eu eu", "ɔy ɔy\u{32f}")] }
   state.pieces.put(("cora", "song"), Private("cora", Piece { title: "Lied", lyrics: sung }))
 
-  note = try state.reread_note(("cora", "note"))
+  note = try state.reread_note(("cora", "old"))
   expect note.clashes().is_empty() and note.reach.includes(sung.places("song", 1)[1])
 }
 

@@ -1,22 +1,34 @@
-// Starts the whole server on data as an earlier release left it.
+// Starts the whole server on data as an earlier release left it. Each test names that release by
+// its version of the phonetics, as `State.phonetics_version` has it.
 import json
 import server/private_rows { Private }
 import server/rules
 import server/saved_state
 import server/scenarios { kill, run_command, send_sigterm, start }
-import ./diction/lyrics { Lyrics, Ordinal, Place, stored_line }
-import ./diction/reach { Marks }
+import ./diction/lyrics { Lyrics, stored_line }
 import ./main
 import ./scenes {
   Lesson, Noted, Student, marking, open_lesson, open_studio, piece_json, reply_json, spot,
 }
-import ./state { InStudio, Note, Piece, Reply, State, database, set_phonetics_version }
+import ./state {
+  InStudio, Mark, Piece, Reply, State, database, misread_first_eu, put_old_note,
+  set_phonetics_version,
+}
 
 with scenarios
 
-// Stands for an earlier release, which makes a change as the coach, given her first piece's key.
-// With `by_student`, it's her first student who makes it.
-fn earlier_release(change: pure fn(edit State, InStudio), by_student: Bool = false) -> u8 {
+// Runs a scene in which `restart_on_old_data` has an earlier release make this change. It's made as
+// the coach, or with `by_student` as her first student, and is given her first piece's key.
+fn with_earlier_release(
+  version: Int,
+  change: pure fn(edit State, InStudio),
+  by_student: Bool = false,
+  scene: fn(),
+) {
+  scenarios.run(main.main, other_programs: _ => run_release(version, change, by_student), scene)
+}
+
+fn run_release(version: Int, change: pure fn(edit State, InStudio), by_student: Bool) -> u8 {
   opened = database.open() catch e { panic("{e}") }
   operator = opened.operator()
   with saved_state.Store = take opened {
@@ -24,6 +36,7 @@ fn earlier_release(change: pure fn(edit State, InStudio), by_student: Bool = fal
       key = state.pieces.all().keys()[0]
       tx.act_for(operator, if by_student { state.students.all().keys()[0].1 } else { key.0 })
       change(edit state, key)
+      set_phonetics_version(edit state, version)
     }) catch e {
       panic("{e}")
     }
@@ -38,23 +51,12 @@ fn restart_on_old_data() {
   start([])
 }
 
-fn put_old_note(edit state: State, studio: Str, example: Place, exceptions: [Place] = []) {
-  :found(found) =
-    reach.find(Marks { examples: [example], exceptions }) else panic("these marks agreed")
-  state.notes.put((studio, "old"), Private(studio, Note { text: "Hm", reach: Frozen.of(found) }))
-}
-
-// Version 1 kept the mark above the y as a symbol of its own.
-fn add_note_from_version_1(edit state: State, key: InStudio) {
-  line = stored_line("eu", "ɔy\u{311}")
-  var glide = copy Lyrics { language: "de", lines: [line] }.places(key.1, 1)[1]
-  glide.description.sound.symbol = "y\u{311}"
-  put_old_note(edit state, key.0, glide)
-  set_phonetics_version(edit state, 1)
+fn add_note_on_eu(edit state: State, key: InStudio) {
+  put_old_note(edit state, key, [(1, 2)], [], misread_first_eu)
 }
 
 test "a note from before two spellings were read as one reaches both once the server starts" {
-  scenarios.run(main.main, other_programs: _ => earlier_release(add_note_from_version_1), () => {
+  with_earlier_release(version: 1, add_note_on_eu, () => {
     studio = open_studio("cora")
     sam = studio.enroll("sam")
     songs = ["eu = ɔy\u{311}", "äu = ɔy\u{32f}"].map(line => studio.add_piece("Lied", [line]))
@@ -68,15 +70,11 @@ test "a note from before two spellings were read as one reaches both once the se
 
 // Only their spelling kept the exception apart from the example, so the two now clash.
 fn add_clashing_note(edit state: State, key: InStudio) {
-  line = stored_line("eu äu", "ɔy\u{311} ɔy\u{32f}")
-  var places = Lyrics { language: "de", lines: [line] }.places(key.1, 1)
-  places[1].description.sound.symbol = "y\u{311}"
-  put_old_note(edit state, key.0, places[1], [places[3]])
-  set_phonetics_version(edit state, 1)
+  put_old_note(edit state, key, [(1, 2)], [(2, 2)], misread_first_eu)
 }
 
 test "a note whose marks now clash has no suggestions until it's revised" {
-  scenarios.run(main.main, other_programs: _ => earlier_release(add_clashing_note), () => {
+  with_earlier_release(version: 1, add_clashing_note, () => {
     studio = open_studio("cora")
     song = studio.add_piece("Lied", ["eu äu = ɔy\u{311} ɔy\u{32f}"])
 
@@ -88,33 +86,11 @@ test "a note whose marks now clash has no suggestions until it's revised" {
   })
 }
 
-// Stores a note on the first line of the piece, whose sounds an earlier release misread. A mark is
-// a word's number and a sound's.
-fn put_misread_note(
-  edit state: State,
-  key: InStudio,
-  examples: [(Ordinal, Ordinal)],
-  exceptions: [(Ordinal, Ordinal)],
-  misread: fn(edit Place),
-) {
-  piece = state.pieces.get(key)?.read(private_rows.read_as(key.0)) else panic("it was just added")
-  places = (examples + exceptions).map(((word, sound)) => {
-    var place = piece.lyrics.place_at(spot(key.1, word, sound)) else panic("that's in the line")
-    misread(edit place)
-    place
-  })
-
-  marks = Marks { examples: places[..examples.size], exceptions: places[examples.size..] }
-  :found(found) = reach.find(marks) else panic("these marks agreed")
-  state.notes.put((key.0, "old"), Private(key.0, Note { text: "Hm", reach: Frozen.of(found) }))
-  set_phonetics_version(edit state, 2)
-}
-
 // Version 2 missed the r-coloring. It left a note from version 1 alone if that made its exception
 // clash, and such a note has its old symbols.
 fn add_note_on_beer(edit state: State, key: InStudio, is_from_version_1: Bool) {
-  exceptions: List<(Ordinal, Ordinal)> = if is_from_version_1 { [(3, 2)] } else { [] }
-  put_misread_note(edit state, key, [(1, 2), (2, 2)], exceptions, place => {
+  exceptions: List<Mark> = if is_from_version_1 { [(3, 2)] } else { [] }
+  put_old_note(edit state, key, [(1, 2), (2, 2)], exceptions, place => {
     edit sound = place.description.sound
     if is_from_version_1 {
       sound.symbol = sound.symbol.map(symbol => symbol.replace("ɚ", "ə˞"))
@@ -127,11 +103,9 @@ fn add_note_on_beer(edit state: State, key: InStudio, is_from_version_1: Bool) {
 
 test "a stored note on r-colored diphthongs reaches just those once the server starts" {
   is_from_version_1 = each(false, true)
-  scenarios.run(
-    main.main,
-    other_programs: _ => earlier_release((state, key) => {
-      add_note_on_beer(edit state, key, is_from_version_1)
-    }),
+  with_earlier_release(
+    version: 2,
+    (state, key) => add_note_on_beer(edit state, key, is_from_version_1),
     () => {
       lesson = open_lesson("beer bore boy = bɪ͡ə˞ bɔ͡ə˞ bɔ͡ɪ", "en")
       restart_on_old_data()
@@ -143,11 +117,11 @@ test "a stored note on r-colored diphthongs reaches just those once the server s
 
 // Version 2 sorted a sound's tone letters.
 fn add_note_on_rising_tone(edit state: State, key: InStudio) {
-  put_misread_note(edit state, key, [(1, 2)], [], place => place.description.sound.symbol = "iː˥˧")
+  put_old_note(edit state, key, [(1, 2)], [], place => place.description.sound.symbol = "iː˥˧")
 }
 
 test "a stored note on a rising tone reaches just that once the server starts" {
-  scenarios.run(main.main, other_programs: _ => earlier_release(add_note_on_rising_tone), () => {
+  with_earlier_release(version: 2, add_note_on_rising_tone, () => {
     lesson = open_lesson("史 詩 = siː˧˥ siː˥˧", "yue")
     restart_on_old_data()
     expect lesson.sam.sightings("old") == ["1 iː˧˥"]
@@ -157,13 +131,13 @@ test "a stored note on a rising tone reaches just that once the server starts" {
 
 // Version 2 took p̪ for a dental sound.
 fn add_note_on_pfad(edit state: State, key: InStudio) {
-  put_misread_note(edit state, key, [(1, 1), (2, 1)], [], place => {
+  put_old_note(edit state, key, [(1, 1), (2, 1)], [], place => {
     if place.word == "Pfad" { place.description.sound.articulation = :dental }
   })
 }
 
 test "a stored note on labiodental sounds reaches just those once the server starts" {
-  scenarios.run(main.main, other_programs: _ => earlier_release(add_note_on_pfad), () => {
+  with_earlier_release(version: 2, add_note_on_pfad, () => {
     lesson = open_lesson("Pfad Fahrt Saat = p̪͡faːt faːt saːt", "de")
     restart_on_old_data()
     expect lesson.sam.sightings("old") == ["1 p͡f̪", "2 f"]
@@ -173,7 +147,7 @@ test "a stored note on labiodental sounds reaches just those once the server sta
 
 // Version 2 read the first vowel as ɪ͡ɚ with no r-coloring, and the second as ɪ͡ə˞.
 fn add_note_between_beers(edit state: State, key: InStudio) {
-  put_misread_note(edit state, key, [(1, 2)], [(2, 2)], place => {
+  put_old_note(edit state, key, [(1, 2)], [(2, 2)], place => {
     edit sound = place.description.sound
     if place.spot.word == 1 {
       sound.is_rhotic = false
@@ -193,7 +167,7 @@ fn restart_with_reply(sam: Student) -> Text {
 }
 
 test "the coach is told of marks that an update made clash, and can work with their note" {
-  scenarios.run(main.main, other_programs: _ => earlier_release(add_note_between_beers), () => {
+  with_earlier_release(version: 2, add_note_between_beers, () => {
     line = "beer beer = bɪ͡ə˞ bɪ˞͡ə"
     Lesson { studio, sam, song } = open_lesson(line, "en")
     (example, exception) = (spot(song, 1, 2), spot(song, 2, 2))
@@ -228,7 +202,7 @@ test "the coach is told of marks that an update made clash, and can work with th
 
 // Version 2 missed the r-coloring of the first two vowels, and read the third as ɪ͡ə˞.
 fn add_note_against_third_beer(edit state: State, key: InStudio) {
-  put_misread_note(edit state, key, [(1, 2), (2, 2)], [(3, 2)], place => {
+  put_old_note(edit state, key, [(1, 2), (2, 2)], [(3, 2)], place => {
     edit sound = place.description.sound
     if place.spot.word < 3 {
       sound.is_rhotic = false
@@ -239,33 +213,29 @@ fn add_note_against_third_beer(edit state: State, key: InStudio) {
 }
 
 test "a note whose marks clash appears where its old description fits, until they're mended" {
-  scenarios.run(
-    main.main,
-    other_programs: _ => earlier_release(add_note_against_third_beer),
-    () => {
-      Lesson { studio, sam, song } = open_lesson("beer bore beer boy = bɪ͡ə˞ bɔ͡ə˞ bɪ˞͡ə bɔ͡ɪ", "en")
-      (example, exception) = (spot(song, 1, 2), spot(song, 3, 2))
-      restart_on_old_data()
+  with_earlier_release(version: 2, add_note_against_third_beer, () => {
+    Lesson { studio, sam, song } = open_lesson("beer bore beer boy = bɪ͡ə˞ bɔ͡ə˞ bɪ˞͡ə bɔ͡ɪ", "en")
+    (example, exception) = (spot(song, 1, 2), spot(song, 3, 2))
+    restart_on_old_data()
 
-      shown = studio.get("/notes/old")
-      expect json.decode<ShownNote>(shown.body).clashes == [
-        Clash {
-          exception: Marked { spot: exception, symbol: "ɪ͡ɚ" },
-          examples: [Marked { spot: example, symbol: "ɪ͡ɚ" }],
-        },
-      ]
-      expect shown.json_at("description.sound.is_rhotic") == "false"
-      expect sam.sightings("old") == ["4 ɔ͡ɪ"]
-      expect studio.get("/notes/old/suggestions").body == `{"reached":1,"items":[]}`
+    shown = studio.get("/notes/old")
+    expect json.decode<ShownNote>(shown.body).clashes == [
+      Clash {
+        exception: Marked { spot: exception, symbol: "ɪ͡ɚ" },
+        examples: [Marked { spot: example, symbol: "ɪ͡ɚ" }],
+      },
+    ]
+    expect shown.json_at("description.sound.is_rhotic") == "false"
+    expect sam.sightings("old") == ["4 ɔ͡ɪ"]
+    expect studio.get("/notes/old/suggestions").body == `{"reached":1,"items":[]}`
 
-      reordered = studio.revise("old", marking(["unmark", "add_examples"], example))
-      expect reordered.status() == 409 and reordered.text_at("error") == "clash"
-      expect studio.get("/notes/old").body == shown.body
+    reordered = studio.revise("old", marking(["unmark", "add_examples"], example))
+    expect reordered.status() == 409 and reordered.text_at("error") == "clash"
+    expect studio.get("/notes/old").body == shown.body
 
-      expect studio.revise("old", marking(["unmark"], exception)).status() == 200
-      expect sam.sightings("old") == ["1 ɪ͡ɚ", "2 ɔ͡ɚ", "3 ɪ͡ɚ"]
-    },
-  )
+    expect studio.revise("old", marking(["unmark"], exception)).status() == 200
+    expect sam.sightings("old") == ["1 ɪ͡ɚ", "2 ɔ͡ɚ", "3 ɪ͡ɚ"]
+  })
 }
 
 // A note on the ends of these words. The first is an example, and each other one has a role.
@@ -273,8 +243,8 @@ const endings = "Tod Lob zog los Tod Lied = toːt loːp t͡soːk loːs toːt li�
 type Role = unmarked | example | exception
 data OldNote { roles: [Role; 5], were_examples_misread: Bool }
 
-fn OldNote.marked(self, role: Role) -> List<(Ordinal, Ordinal)> {
-  var marked = List<(Ordinal, Ordinal)>()
+fn OldNote.marked(self, role: Role) -> List<Mark> {
+  var marked = List<Mark>()
   for index, found in [Role.example] + @roles[..] {
     if found == role { marked.push((index + 1, 3)) }
   }
@@ -288,7 +258,7 @@ fn OldNote.spots(self, song: Str, role: Role) -> List<lyrics.Spot> {
 
 // Its exceptions were taken to be stressed, which kept them out whatever the examples were.
 fn OldNote.store(self, edit state: State, key: InStudio) {
-  put_misread_note(edit state, key, @marked(:example), @marked(:exception), place => {
+  put_old_note(edit state, key, @marked(:example), @marked(:exception), place => {
     is_exception = @marked(:exception).has((place.spot.word, 3))
     if is_exception { place.description.stress = :primary }
     if is_exception or @were_examples_misread { place.description.sound.symbol = "?" }
@@ -311,9 +281,9 @@ fn as_read(spots: [lyrics.Spot]) -> List<Marked> {
 
 test "an updated note has its marks, and the clashes that posting them gets" (note: OldNote) {
   set_time_limit(5m)
-  scenarios.run(
-    main.main,
-    other_programs: _ => earlier_release((state, key) => note.store(edit state, key)),
+  with_earlier_release(
+    version: 2,
+    (state, key) => note.store(edit state, key),
     () => {
       Lesson { studio, sam, song } = open_lesson(endings, "de")
       reply = restart_with_reply(sam)
@@ -356,14 +326,15 @@ test "an updated note has its marks, and the clashes that posting them gets" (no
   )
 }
 
+// The first releases of version 2 still accepted this line.
 fn add_note_on_forgotten_dot(edit state: State, key: InStudio) {
   sung = Lyrics { language: "de", lines: [stored_line("Frauen", "ˈfraʊ̯ən")] }
   state.pieces.put(key, Private(key.0, Piece { title: "Lied", lyrics: sung }))
-  put_old_note(edit state, key.0, sung.places(key.1, 1)[4])
+  put_old_note(edit state, key, [(1, 5)], [], _ => {})
 }
 
 test "a line that was stored with a forgotten dot can be read, and keeps its note" {
-  scenarios.run(main.main, other_programs: _ => earlier_release(add_note_on_forgotten_dot), () => {
+  with_earlier_release(version: 2, add_note_on_forgotten_dot, () => {
     studio = open_studio("cora")
     sam = studio.enroll("sam")
     song = studio.add_piece("Lied", ["O = oː"])
@@ -379,15 +350,15 @@ test "a line that was stored with a forgotten dot can be read, and keeps its not
   })
 }
 
+// Version 2 accepted this line.
 fn add_note_on_soir(edit state: State, key: InStudio) {
   sung = Lyrics { language: "fr", lines: [stored_line("soir", "sw͡aʁ")] }
   state.pieces.put(key, Private(key.0, Piece { title: "Air", lyrics: sung }))
-  put_old_note(edit state, key.0, sung.places(key.1, 1)[2])
-  set_phonetics_version(edit state, 2)
+  put_old_note(edit state, key, [(1, 3)], [], _ => {})
 }
 
 test "a line that was stored with a consonant tied to a vowel can be read, and keeps its note" {
-  scenarios.run(main.main, other_programs: _ => earlier_release(add_note_on_soir), () => {
+  with_earlier_release(version: 2, add_note_on_soir, () => {
     Lesson { studio, sam, song } = open_lesson("O = o", "fr")
 
     restart_on_old_data()
@@ -408,20 +379,16 @@ fn add_bare_reply(edit state: State, key: InStudio) {
 }
 
 test "a reply from an earlier release is shown with its note's text and its student's name" {
-  scenarios.run(
-    main.main,
-    other_programs: _ => earlier_release(add_bare_reply, by_student: true),
-    () => {
-      studio = open_studio("cora")
-      sam = studio.enroll("sam")
-      song = studio.add_piece("Lied", ["ich nicht = ʔɪç nɪçt"])
-      expect studio.add_note("Keep it forward.", [spot(song, 1, 3)]).status() == 201
+  with_earlier_release(version: 2, add_bare_reply, by_student: true, () => {
+    studio = open_studio("cora")
+    sam = studio.enroll("sam")
+    song = studio.add_piece("Lied", ["ich nicht = ʔɪç nɪçt"])
+    expect studio.add_note("Keep it forward.", [spot(song, 1, 3)]).status() == 201
 
-      restart_on_old_data()
-      for list in [studio.get("/replies"), sam.client.get("{sam.path}/replies")] {
-        expect list.text_at("items.0.note_text") == "Keep it forward."
-        expect list.text_at("items.0.student_name") == "sam"
-      }
-    },
-  )
+    restart_on_old_data()
+    for list in [studio.get("/replies"), sam.client.get("{sam.path}/replies")] {
+      expect list.text_at("items.0.note_text") == "Keep it forward."
+      expect list.text_at("items.0.student_name") == "sam"
+    }
+  })
 }
