@@ -2,7 +2,8 @@
 import error
 import server/http { SignedIn }
 import server/private_rows { Private, Reader }
-import ./state { Note, Piece, Reply, State, Student, Studio }
+import ./note { Note }
+import ./state { Piece, Reply, State, Student, Studio }
 
 // The coach of a studio, or one of her students.
 pub check Viewer { reader: Reader, id: Text }

@@ -1,22 +1,16 @@
 // The stored data, and the rules that every change has to follow.
 //
 // A coach has one studio, whose id is her member id. Every row is private to its studio.
-import unicode
 import server/private_rows { Private }
 import server/rules
 import server/saved_state { Tx }
 import server/store
 import ./approval { Approval }
 import ./diction/lyrics { Lyrics, Place }
-import ./diction/reach { Clash, Marks, Reach }
+import ./diction/reach { Marks }
 import ./diction/repertoire { Repertoire }
-
-pub type Title = Text where is_written(it, 200), "must have 1 to 200 characters"
-pub type Message = Text where is_written(it, 2_000), "must have 1 to 2,000 characters"
-
-fn is_written(text: Str, max_chars: Int) -> Bool {
-  not unicode.trim(text).is_empty() and text.char_count() <= max_chars
-}
+import ./note { Note }
+import ./wording { Message, Title }
 
 pub type Studio { pub readonly name: Title }
 pub Studio is store.Row
@@ -25,48 +19,6 @@ pub fn Studio.new(name: Title, _: Approval) -> Studio { Studio { name } }
 
 pub data Piece { title: Title, lyrics: Lyrics }
 pub data Student { name: Text, repertoire: Repertoire = Repertoire {} }
-
-// Each page of passages reads all of its studio's notes, so their marks are shared and not copied.
-pub data Note {
-  text: Message,
-  reach: Frozen<Reach>,
-  is_draft: Bool = false,
-  // Its marks as they're now read, if an update made them clash. No description fits those, so
-  // `reach` is then as an earlier release left it, and only says where the note appears.
-  clashing_marks: Frozen<Marks>? = none,
-}
-
-// What the lyrics have at the note's marks, as they're now read.
-pub fn Note.marks(self) -> read Marks {
-  if @clashing_marks is some(marks) { marks.value } else { @reach.marks }
-}
-
-pub fn Note.clashes(self) -> List<Clash> {
-  marks = @clashing_marks else return []
-  :clashes(clashes) = reach.find(marks) else panic("these marks clashed when they were stored")
-  clashes
-}
-
-// Returns the note with a new reading of its marks.
-fn Note.with_reading(self, marks: Marks) -> Note {
-  // Nothing that the coach wrote or marked is lost, whether or not the marks clash.
-  claim result.text == @text and result.is_draft == @is_draft and result.marks() == marks
-
-  // It's just as if she had sent those marks today, except that a clash leaves it where it was.
-  claim if reach.find(marks) is :found(found) {
-    result.reach == found and result.clashes().is_empty()
-  }
-
-  claim if reach.find(marks) is :clashes(clashes) {
-    result.reach == @reach and result.clashes() == clashes
-  }
-
-  match reach.find(marks) {
-    :found(found) => Note { ..self, reach: Frozen.of(found), clashing_marks: none }
-    :clashes(_) => Note { ..self, clashing_marks: Frozen.of(marks) }
-    :other_language(_) => panic("lyrics don't change under a mark")
-  }
-}
 
 // A message about a note between a student and the coach, either of whom may be its author.
 pub data Reply { note: Text, student: Text, author: Text, text: Message, sent_at: Moment }
@@ -88,7 +40,7 @@ pub data NoteIndexes { marked_piece: store.Index<InStudio> }
 
 pub NoteIndexes is store.Indexes<InStudio, Private<Note>> {
   fn add_keys(edit self, key: InStudio, stored: Private<Note>) {
-    marked = stored.read_for_index(@marked_piece).reach.marks.places()
+    marked = stored.read_for_index(@marked_piece).marks().places()
     for place in marked { @marked_piece.add((key.0, place.spot.piece)) }
   }
 }
@@ -271,7 +223,7 @@ pub State is saved_state.Stored {
     same_language = notes.all_changes(before.notes, ((studio, _), old_row, new) => {
       (some(was), some(now)) = (old_row, new) else return true
       reader = private_rows.read_as(studio)
-      was.read(reader)?.reach.marks.language() == now.read(reader)?.reach.marks.language()
+      was.read(reader)?.language() == now.read(reader)?.language()
     })
 
     tx.guard_rule("a note keeps its language", same_language)

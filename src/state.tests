@@ -26,8 +26,7 @@ fn put_note(
   sung = Lyrics { ..sample_lyrics(transcription), language }
   marks = Marks { examples: sung.places("song", 1)[2..], exceptions: [] }
   :found(found) = reach.find(marks) else panic("one mark can't clash")
-  note = Note { text: "Not ʃ", reach: Frozen.of(found), is_draft }
-  state.notes.put(("cora", id), Private("cora", note))
+  state.notes.put(("cora", id), Private("cora", Note("Not ʃ", found, is_draft)))
 }
 
 fn sample_lyrics(transcription: Str = "ʔɪç") -> Lyrics {
@@ -202,7 +201,7 @@ pub fn put_old_note(
 
   marks = Marks { examples: places[..examples.size], exceptions: places[examples.size..] }
   :found(found) = reach.find(marks) else panic("these marks agreed")
-  state.notes.put((studio, "old"), Private(studio, Note { text: "Hm", reach: Frozen.of(found) }))
+  state.notes.put((studio, "old"), Private(studio, Note("Hm", found)))
 }
 
 // Version 1 kept the mark above the y as a symbol of its own. The first word is spelled that way.
@@ -218,11 +217,13 @@ fn state_from_version_1(exceptions: [Mark]) -> State {
   state
 }
 
+fn reach_of(note: Note) -> reach.Reach { note.traveling("old").reach.value }
+
 test "an old note is read again, and then reaches both spellings" {
   var state = state_from_version_1([])
   note = try state.reread_note(("cora", "old"))
   places = sample_lyrics(each("ɔy\u{311}", "ɔy\u{32f}")).places("aria", 1)
-  expect note.text == "Hm" and note.reach.includes(places[1])
+  expect note.text == "Hm" and reach_of(note).includes(places[1])
 
   state.notes.put(("cora", "old"), Private("cora", note))
   expect state.has_marked_places(("cora", "song")) and state.reread_note(("cora", "old")) is none
@@ -232,7 +233,7 @@ test "an old note doesn't lose an exception that only differed in its spelling" 
   var state = state_from_version_1([(2, 2)])
   was = try state.notes.get(("cora", "old"))?.read(private_rows.read_as("cora"))
   note = try state.reread_note(("cora", "old"))
-  expect note.reach == was.reach and note.marks().exceptions == was.marks().exceptions
+  expect reach_of(note) == reach_of(was) and note.marks().exceptions == was.marks().exceptions
   expect note.clashes().map(clash => clash.exception) == was.marks().exceptions
 
   state.notes.put(("cora", "old"), Private("cora", note))
@@ -246,7 +247,7 @@ test "a note's clashes end once an update tells its marks apart again" {
   state.pieces.put(("cora", "song"), Private("cora", Piece { title: "Lied", lyrics: sung }))
 
   note = try state.reread_note(("cora", "old"))
-  expect note.clashes().is_empty() and note.reach.includes(sung.places("song", 1)[1])
+  expect note.clashes().is_empty() and reach_of(note).includes(sung.places("song", 1)[1])
 }
 
 test "the server can only change notes until it has read them again" {

@@ -8,7 +8,9 @@ import /src/access { Viewer }
 import /src/diction/descriptions { Description, is_narrowest }
 import /src/diction/lyrics { Place, Spot }
 import /src/diction/reach { Clash, Marks, Reach }
-import /src/state { database, Message, Note, State }
+import /src/note { Note }
+import /src/state { database, State }
+import /src/wording { Message }
 import ./paging { Page, Wanted }
 import ./refusals
 
@@ -50,8 +52,8 @@ fn note_view(id: Str, note: Note) -> NoteView {
     id,
     text: note.text,
     draft: note.is_draft,
-    language: marks.language(),
-    description: note.reach.description,
+    language: note.language(),
+    description: note.description(),
     examples: marks.examples.map(place_view),
     exceptions: marks.exceptions.map(place_view),
     clashes: note.clashes().map(clash_view),
@@ -148,12 +150,7 @@ fn create(caller: SignedIn<Text>, request: Request, studio: Str, new: NewNote) -
   database.write(request, caller, (state, tx) => {
     coach = access.coach_for(state, caller, studio)
     examples = [new.spot] + new.examples
-    note = Note {
-      text: new.text,
-      reach: Frozen.of(reach_of(state, coach, examples, new.exceptions)),
-      is_draft: new.draft,
-    }
-
+    note = Note(new.text, reach_of(state, coach, examples, new.exceptions), new.draft)
     id = tx.new_id()
     state.notes.insert(coach.key(id), Private(studio, note))
     http.json_of(201, note_view(id, note))
@@ -210,16 +207,17 @@ fn revise(
     marks = current.marks()
     examples = revision.kept(marks.examples) + revision.add_examples
     exceptions = revision.kept(marks.exceptions) + revision.add_exceptions
-    (text, is_draft) = (revision.text else current.text, revision.draft else current.is_draft)
 
     // Marks are only judged when they change, since an update may have left them clashing.
-    revised = if are_marked(examples, marks.examples) and are_marked(exceptions, marks.exceptions) {
-      Note { ..current, text, is_draft }
+    keeps_marks = are_marked(examples, marks.examples) and are_marked(exceptions, marks.exceptions)
+    var revised = if keeps_marks {
+      current
     } else {
-      found = reach_of(state, coach, examples, exceptions, marks.language())
-      Note { text, reach: Frozen.of(found), is_draft }
+      current.with_reach(reach_of(state, coach, examples, exceptions, current.language()))
     }
 
+    revised.text = revision.text else current.text
+    revised.is_draft = revision.draft else current.is_draft
     state.notes.put(coach.key(note), Private(studio, revised))
     http.json_of(200, note_view(note, revised))
   })

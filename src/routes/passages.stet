@@ -9,7 +9,7 @@ import /src/access { Viewer }
 import /src/diction/lyrics { Line, Ordinal }
 import /src/diction/repertoire { Assignment }
 import /src/diction/travel { NotedPlace, TravelingNote }
-import /src/state { database, Note, Piece, State }
+import /src/state { database, Piece, State }
 import ./paging { Page, PageSize, Wanted }
 
 pub fn add_routes(edit router: http.Router<Text>) {
@@ -62,7 +62,7 @@ fn for_note(
     coach = access.coach_for(state, caller, studio)
     library = state.pieces.keys_in(:under(studio))
       .map(((_, piece)) => Assignment { piece, performance: none })
-    find_page(state, coach, library, [traveling_note(note, coach.note(state, note))], wanted)
+    find_page(state, coach, library, [coach.note(state, note).traveling(note)], wanted)
   })
 }
 
@@ -71,7 +71,7 @@ fn published_notes(state: State, viewer: Viewer, studio: Str) -> List<TravelingN
   claim if succeeds {
     every id: Text {
       if state.notes.has((studio, id)) and viewer.published_note(state, id) is some(note) {
-        result.has(traveling_note(id, note))
+        result.has(note.traveling(id))
       }
     }
   }
@@ -80,7 +80,7 @@ fn published_notes(state: State, viewer: Viewer, studio: Str) -> List<TravelingN
     every found in result {
       viewer.published_note(state, found.id) is some(note)
         and not note.is_draft
-        and found == traveling_note(found.id, note)
+        and found == note.traveling(found.id)
     }
   }
 
@@ -88,17 +88,13 @@ fn published_notes(state: State, viewer: Viewer, studio: Str) -> List<TravelingN
   ids = state.notes.keys_in(:under(studio)).map(((_, id)) => id)
   for at, id in ids {
     invariant every done in ids[..at] {
-      if viewer.published_note(state, done) is some(note) { notes.has(traveling_note(done, note)) }
+      if viewer.published_note(state, done) is some(note) { notes.has(note.traveling(done)) }
     }
 
-    if viewer.published_note(state, id) is some(note) { notes.push(traveling_note(id, note)) }
+    if viewer.published_note(state, id) is some(note) { notes.push(note.traveling(id)) }
   }
 
   notes
-}
-
-fn traveling_note(id: Str, note: Note) -> TravelingNote {
-  TravelingNote { id, text: note.text, reach: note.reach }
 }
 
 // A page ends early once it has taken this much work, so that even the largest studio is answered

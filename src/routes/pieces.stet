@@ -7,7 +7,8 @@ import server/verbs { Verbs }
 import /src/access
 import /src/diction/ipa
 import /src/diction/lyrics { Language, Line, Lyrics, WordCountsDiffer }
-import /src/state { database, Piece, Title }
+import /src/state { database, Piece }
+import /src/wording { Title }
 import ./paging { Page, Wanted }
 import ./refusals
 

@@ -6,7 +6,8 @@ import server/private_rows { Private }
 import server/verbs { Verbs }
 import /src/access { Viewer }
 import /src/diction/repertoire { Performance, Repertoire }
-import /src/state { database, State, Title }
+import /src/state { database, State }
+import /src/wording { Title }
 
 pub fn add_routes(edit router: http.Router<Text>) {
   router.read("GET /studios/:studio/students/:student", show)

@@ -6,7 +6,8 @@ import server/private_rows { Private }
 import server/store
 import server/verbs { Verbs }
 import /src/access { Viewer }
-import /src/state { database, Message, Reply, State }
+import /src/state { database, Reply, State }
+import /src/wording { Message }
 import ./paging { Page, Wanted }
 
 pub fn add_routes(edit router: http.Router<Text>) {

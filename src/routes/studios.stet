@@ -7,7 +7,8 @@ import server/private_rows { Private }
 import server/verbs { Verbs }
 import /src/access
 import /src/approval
-import /src/state { database, State, Studio, Title }
+import /src/state { database, State, Studio }
+import /src/wording { Title }
 import ./paging { Page, Wanted }
 
 pub fn add_routes(edit router: http.Router<Text>) {

@@ -6,8 +6,8 @@ import server/verbs { Verbs }
 import /src/access { Viewer }
 import /src/diction/ipa
 import /src/diction/lyrics { Spot }
-import /src/diction/reach { Reach }
 import /src/diction/suggestions { Suggestion, Survey }
+import /src/note { Note }
 import /src/state { database, State }
 import ./paging { PageSize }
 
@@ -37,10 +37,10 @@ fn list(
     coach = access.coach_for(state, caller, studio)
     current = coach.note(state, note)
     symbol = wanted.symbol.map(typed => read_symbol(typed))
-    survey = survey_studio(state, coach, studio, current.reach, symbol)
+    survey = survey_studio(state, coach, studio, current, symbol)
 
     // While a note's marks clash, any example that was suggested would be refused.
-    best = if current.clashing_marks is none { survey.best(wanted.limit) } else { [] }
+    best = if current.has_clashes() { [] } else { survey.best(wanted.limit) }
     Suggestions { reached: survey.reached, items: best.map(found => view(state, coach, found)) }
   })
 }
@@ -52,17 +52,11 @@ fn read_symbol(typed: Str) -> Text {
 }
 
 // Goes through the pieces in the order of a note's passages.
-fn survey_studio(
-  state: State,
-  coach: Viewer,
-  studio: Str,
-  current: Frozen<Reach>,
-  symbol: Text?,
-) -> Survey {
-  var survey = Survey(current, symbol)
+fn survey_studio(state: State, coach: Viewer, studio: Str, note: Note, symbol: Text?) -> Survey {
+  var survey = note.new_survey(symbol)
   for (_, piece) in state.pieces.keys_in(:under(studio)) {
     sung = coach.piece(state, piece).lyrics
-    if sung.language != current.marks.language() { continue }
+    if sung.language != note.language() { continue }
     for line in 1..=sung.lines.size {
       for place in sung.places(piece, line) { survey.add(place) }
     }
