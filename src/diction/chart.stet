@@ -92,7 +92,7 @@ fn build_letters() -> Map<Char, Letter> {
 pub fn letter(char: Char) -> Letter? { letters.get(char) }
 
 pub const voiceless: Set<Char> = Set.of("ptʈckqʡʔʘǀǃǂǁɸfθsɬʃɧʂçɕxʍχħʜh".char_list())
-pub const rhotic: Set<Char> = Set.of("rɾɺɹɽɻʀʁɚɝ".char_list())
+pub const rhotic: Set<Char> = Set.of("rɾɺɹɽɻʀʁ".char_list())
 pub const rounded: Set<Char> = Set.of("yʏʉuʊøœɵɞoɔɶɒ".char_list())
 
 // Singers call these the closed vowels.

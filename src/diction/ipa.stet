@@ -1,10 +1,10 @@
 // Reads a transcription such as "ʔɪç ˈliː.bə dɪç" into words, syllables and sounds.
 import unicode
 import ./chart
+import ./diacritics { is_mark, is_tone, tie_bar }
 
 // One sound: a letter, a second one if a tie bar joins them, and the marks that modify them.
-// The marks are sorted, so that the order in which they were typed doesn't matter. But tone letters
-// keep their order among themselves, since that's the tone's shape.
+// The marks are as `diacritics.sort` leaves them, and don't include one that a letter has built in.
 pub data Sound { letter: Char, tied_to: Char? = none, marks: List<Char> = [] }
 
 pub type Stress = primary | secondary | unstressed
@@ -20,40 +20,25 @@ pub type Invalid =
   | consonant_tied_to_vowel
   | undivided_syllables
 
-const tie_bar: Char = '\u{361}'
-const syllabic_mark: Char = '\u{329}'
-const non_syllabic_mark: Char = '\u{32f}'
-const cedilla: Char = '\u{327}'
-
-// Other ways in which people type a symbol. The first three are marks that may go above a letter.
-// The last three are taken apart, as NFD does with ç, until their whole sound has been read.
+// Other ways in which people type a symbol.
 const respellings: List<(Text, Text)> = [
-  ("\u{30d}", "\u{329}"),
-  ("\u{311}", "\u{32f}"),
-  ("\u{30a}", "\u{325}"),
+  // Marks on the other side of their letter.
+  ("{diacritics.syllabic_above}", "{diacritics.syllabic}"),
+  ("{diacritics.non_syllabic_above}", "{diacritics.non_syllabic}"),
+  ("{diacritics.voiceless_above}", "{diacritics.voiceless}"),
+  ("{diacritics.tie_bar_below}", "{tie_bar}"),
+  // Characters that look like IPA's.
   ("g", "ɡ"),
   ("ε", "ɛ"),
   ("ǝ", "ə"),
   (":", "ː"),
   ("'", "ˈ"),
-  ("\u{35c}", "\u{361}"),
+  // Ligatures.
   ("ʦ", "t͡s"),
   ("ʣ", "d͡z"),
   ("ʧ", "t͡ʃ"),
   ("ʤ", "d͡ʒ"),
-  ("ɫ", "l\u{334}"),
-  ("ɚ", "ə˞"),
-  ("ɝ", "ɜ˞"),
 ]
-
-// Letters that can also be typed as another letter with a mark.
-table composed(letter: Char, mark: Char) -> Char? {
-  'c' | '\u{327}' => 'ç'
-  'l' | '\u{334}' => 'ɫ'
-  'ə' | '˞'       => 'ɚ'
-  'ɜ' | '˞'       => 'ɝ'
-  _   | _         => none
-}
 
 pub fn parse(transcription: Str) -> List<Word> {
   var text = unicode.nfd(transcription)
@@ -113,14 +98,14 @@ fn parse_sounds(syllable: Str) -> List<Sound> {
     is_letter = chart.letter(char) is not none
     if not is_letter and not is_mark(char) { fail Invalid.unknown_symbol(char) }
     if is_letter and not is_tying {
-      spellings.push(Spelling { first: Half { letter: char } })
+      spellings.push(Spelling { first: Half(char) })
       continue
     }
 
     if spellings.is_empty() { fail Invalid.stray_mark }
     edit spelling = spellings[spellings.size - 1]
     if is_letter {
-      spelling.second = Half { letter: char }
+      spelling.second = Half(char)
       is_tying = false
     } else if char == tie_bar {
       if is_tying or spelling.second is not none { fail Invalid.stray_mark }
@@ -137,9 +122,20 @@ fn parse_sounds(syllable: Str) -> List<Sound> {
   spellings.map(spelling => spelling.sound())
 }
 
-// The cedilla of ç stays with its own half, since c͡ç isn't ç͡c.
+// A compound letter is taken apart, so that it's read just as its base with its mark would be.
+fn Half.new(letter: Char) -> Half {
+  compound = diacritics.as_compound(letter) else return Half { letter }
+  var half = Half { letter: compound.base }
+  half.add_mark(compound.mark)
+  half
+}
+
 fn Half.add_mark(edit self, mark: Char) {
-  if @letter == 'c' and mark == cedilla { @letter = 'ç' } else { @marks.push(mark) }
+  if diacritics.compound_of(@letter, mark) is some(compound) and compound.is_own_letter {
+    @letter = compound.letter
+  } else {
+    @marks.push(mark)
+  }
 }
 
 // A mark on either half applies to the whole sound.
@@ -150,8 +146,8 @@ fn Spelling.sound(self) -> Sound {
     sound.marks.append(further_marks(@first.marks, second.marks))
   }
 
-  for mark in [cedilla, '\u{334}', '˞'] { sound.compose(mark) }
-  sound.marks.sort_by(mark => if is_tone(mark) { '˥' } else { mark })
+  for mark in diacritics.built_in { sound.build_in(mark) }
+  diacritics.sort(edit sound.marks)
   sound
 }
 
@@ -164,24 +160,17 @@ fn further_marks(first: [Char], second: [Char]) -> List<Char> {
   second.filter(mark => not is_tone(mark) and not first.has(mark)) + continued[overlap..]
 }
 
-fn is_tone(mark: Char) -> Bool { mark is '˥' | '˦' | '˧' | '˨' | '˩' }
-
 // Makes the mark part of the last letter that can take it, so that ɪ˞͡ə is ɪ͡ɚ.
-fn Sound.compose(edit self, mark: Char) {
+fn Sound.build_in(edit self, mark: Char) {
   at = @marks.find(mark) else return
-  if composed(@tied_to else @letter, mark) is some(whole) {
-    if @tied_to is none { @letter = whole } else { @tied_to = whole }
+  if diacritics.compound_of(@tied_to else @letter, mark) is some(compound) {
+    if @tied_to is none { @letter = compound.letter } else { @tied_to = compound.letter }
     _ = @marks.remove(at)
-  } else if composed(@letter, mark) is some(whole) {
+  } else if diacritics.compound_of(@letter, mark) is some(compound) {
     // A repeat would be shown on the second half, where it wouldn't count when it's read back.
-    @letter = whole
+    @letter = compound.letter
     @marks.retain(other => other != mark)
   }
-}
-
-// Combining diacritics, and modifier letters such as ʰ, ʲ and ː.
-fn is_mark(char: Char) -> Bool {
-  char is '\u{2b0}'..='\u{36f}' | '\u{1d2c}'..='\u{1d61}' | '\u{1d9b}'..='\u{1dff}' | 'ⁿ'
 }
 
 // A tied sound has its first letter's qualities, so w͡a would leave its syllable with no vowel. This
@@ -215,15 +204,22 @@ fn lacks_dot(sounds: [Sound]) -> Bool {
 
 pub fn Sound.is_vowel(self) -> Bool { chart.letter(@letter) is some(:vowel(_, _)) }
 
+// Whether the sound has this mark, either by itself or built into one of its letters.
+fn Sound.has_anywhere(self, mark: Char) -> Bool {
+  @marks.has(mark)
+    or diacritics.as_compound(@letter)?.mark == mark
+    or (@tied_to is some(second) and diacritics.as_compound(second)?.mark == mark)
+}
+
 // The second letter only counts for its r-coloring, so ɪ͡ɚ is rhotic and t͡ɹ isn't.
 pub fn Sound.is_rhotic(self) -> Bool {
-  chart.rhotic.has(@letter) or @marks.has('˞') or @tied_to is some('ɚ' | 'ɝ')
+  chart.rhotic.has(@letter) or @has_anywhere(diacritics.r_coloring)
 }
 
 // Whether a syllable can be sung on this sound. In a tied diphthong, only one half is a glide.
 pub fn Sound.is_syllabic(self) -> Bool {
-  if not @is_vowel() { return @marks.has(syllabic_mark) }
-  @tied_to is not none or not @marks.has(non_syllabic_mark)
+  if not @is_vowel() { return @marks.has(diacritics.syllabic) }
+  @tied_to is not none or not @marks.has(diacritics.non_syllabic)
 }
 
 pub Sound is Shown {

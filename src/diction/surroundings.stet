@@ -1,6 +1,7 @@
 // Describes each sound of a line in full.
 import ./chart { Articulation, Manner }
 import ./descriptions { Description, SoundClass, SyllablePart }
+import ./diacritics
 import ./ipa { Sound, Syllable, Word }
 
 const edge = SoundClass { kind: :edge }
@@ -128,7 +129,7 @@ fn classify(sound: Sound) -> SoundClass {
     letter: Sound { letter: sound.letter, tied_to: sound.tied_to }.text(),
     is_voiced: is_voiced(sound),
     is_rhotic: sound.is_rhotic(),
-    is_long: sound.marks.has('ː'),
+    is_long: sound.marks.has(diacritics.long),
     is_syllabic: sound.is_syllabic(),
   }
 
@@ -140,35 +141,30 @@ fn classify(sound: Sound) -> SoundClass {
       class.is_rounded = chart.rounded.has(sound.letter)
       class.is_tense = chart.tense.has(sound.letter)
       class.is_diphthong = sound.tied_to is not none
-      class.is_nasal = sound.marks.has(nasal_mark)
+      class.is_nasal = sound.marks.has(diacritics.nasal)
     }
     :consonant(articulation, manner) => {
       class.kind = :consonant
       class.articulation = articulation_of(sound, articulation)
       class.manner = if is_affricate(sound, manner) { :affricate } else { manner }
       class.is_obstruent = manner.is_obstruent
-      class.is_palatalized = sound.marks.has('ʲ')
-      class.is_aspirated = sound.marks.has('ʰ')
-      class.is_nasal = manner == :nasal or sound.marks.has(nasal_mark)
+      class.is_palatalized = sound.marks.has(diacritics.palatalized)
+      class.is_aspirated = sound.marks.has(diacritics.aspirated)
+      class.is_nasal = manner == :nasal or sound.marks.has(diacritics.nasal)
     }
   }
 
   class
 }
 
-const nasal_mark: Char = '\u{303}'
-const dental_mark: Char = '\u{32a}'
-const voiced_mark: Char = '\u{32c}'
-const voiceless_mark: Char = '\u{325}'
-
 fn is_voiced(sound: Sound) -> Bool {
-  if sound.marks.has(voiceless_mark) { return false }
-  sound.marks.has(voiced_mark) or not chart.voiceless.has(sound.letter)
+  if sound.marks.has(diacritics.voiceless) { return false }
+  sound.marks.has(diacritics.voiced) or not chart.voiceless.has(sound.letter)
 }
 
 // The dental mark brings in the teeth. A sound that's made with the lip still uses it.
 fn articulation_of(sound: Sound, unmarked: Articulation) -> Articulation {
-  if not sound.marks.has(dental_mark) { return unmarked }
+  if not sound.marks.has(diacritics.dental) { return unmarked }
   if unmarked is :bilabial | :labiodental { :labiodental } else { :dental }
 }
 
