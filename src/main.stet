@@ -7,7 +7,7 @@
 // - An update loses a mark, or makes marks clash without the coach being told. The claims in
 //   state.stet and note.stet keep every mark and give the note its clashes, which she's shown.
 // - A sound has two symbols, or a symbol is read back as another sound. That's only tested, in
-//   diction/surroundings.tests.
+//   diction/sounds.tests.
 // - A note is left with no example, or changes its language. `Marks` can't be empty, the claims in
 //   routes/notes.stet keep the language, and `State.rules` refuses to save another.
 // - A matching place loses its note. The claims in diction/lyrics.stet, diction/travel.stet and

@@ -1,6 +1,5 @@
 import ./descriptions { SoundClass }
-import ./ipa
-import ./surroundings
+import ./sounds { class_of }
 
 test "each letter has one place on the chart" {
   by_articulation = articulations.flat_map(column => column.0.char_list())
@@ -145,9 +144,6 @@ table grouped(term: Str) -> Str {
   "lateral-tap"                         => "tap"
   else                                  => term
 }
-
-// The class that a letter gets when the coach types it by itself.
-fn class_of(symbol: Str) -> SoundClass { surroundings.describe_word(ipa.parse(symbol), 0)[0].sound }
 
 test "each vowel is in the classes that its name says" {
   for line in vowel_names.lines() {

@@ -4,10 +4,10 @@
 // type serves for one place and for all that several have in common.
 import json { Json }
 import ./chart { Articulation, Backness, Height, Manner }
-import ./ipa { Stress }
 
 // A sound that has no neighbor on one side has the word's `edge` there.
 pub type Kind = vowel | consonant | edge
+pub type Stress = primary | secondary | unstressed
 pub type SyllablePart = onset | nucleus | coda
 
 pub data SoundClass {

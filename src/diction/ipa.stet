@@ -1,13 +1,10 @@
 // Reads a transcription such as "ʔɪç ˈliː.bə dɪç" into words, syllables and sounds.
 import unicode
 import ./chart
+import ./descriptions { Stress }
 import ./diacritics { is_mark, is_tone, tie_bar }
+import ./sounds { Sound }
 
-// One sound: a letter, a second one if a tie bar joins them, and the marks that modify them.
-// The marks are as `diacritics.sort` leaves them, and don't include one that a letter has built in.
-pub data Sound { letter: Char, tied_to: Char? = none, marks: List<Char> = [] }
-
-pub type Stress = primary | secondary | unstressed
 pub data Syllable { stress: Stress = :unstressed, sounds: List<Sound> = [] }
 pub data Word { syllables: List<Syllable>, is_linked_to_next: Bool = false }
 
@@ -146,7 +143,7 @@ fn Spelling.sound(self) -> Sound {
     sound.marks.append(further_marks(@first.marks, second.marks))
   }
 
-  for mark in diacritics.built_in { sound.build_in(mark) }
+  for mark in diacritics.built_in { build_in(edit sound, mark) }
   diacritics.sort(edit sound.marks)
   sound
 }
@@ -161,15 +158,20 @@ fn further_marks(first: [Char], second: [Char]) -> List<Char> {
 }
 
 // Makes the mark part of the last letter that can take it, so that ɪ˞͡ə is ɪ͡ɚ.
-fn Sound.build_in(edit self, mark: Char) {
-  at = @marks.find(mark) else return
-  if diacritics.compound_of(@tied_to else @letter, mark) is some(compound) {
-    if @tied_to is none { @letter = compound.letter } else { @tied_to = compound.letter }
-    _ = @marks.remove(at)
-  } else if diacritics.compound_of(@letter, mark) is some(compound) {
+fn build_in(edit sound: Sound, mark: Char) {
+  at = sound.marks.find(mark) else return
+  if diacritics.compound_of(sound.tied_to else sound.letter, mark) is some(compound) {
+    if sound.tied_to is none {
+      sound.letter = compound.letter
+    } else {
+      sound.tied_to = compound.letter
+    }
+
+    _ = sound.marks.remove(at)
+  } else if diacritics.compound_of(sound.letter, mark) is some(compound) {
     // A repeat would be shown on the second half, where it wouldn't count when it's read back.
-    @letter = compound.letter
-    @marks.retain(other => other != mark)
+    sound.letter = compound.letter
+    sound.marks.retain(other => other != mark)
   }
 }
 
@@ -200,34 +202,4 @@ fn lacks_dot(sounds: [Sound]) -> Bool {
   first < last and not sounds[first..last + 1].all(sound => {
     sound.is_vowel() and sound.is_syllabic() and sound.tied_to is none
   })
-}
-
-pub fn Sound.is_vowel(self) -> Bool { chart.letter(@letter) is some(:vowel(_, _)) }
-
-// Whether the sound has this mark, either by itself or built into one of its letters.
-fn Sound.has_anywhere(self, mark: Char) -> Bool {
-  @marks.has(mark)
-    or diacritics.as_compound(@letter)?.mark == mark
-    or (@tied_to is some(second) and diacritics.as_compound(second)?.mark == mark)
-}
-
-// The second letter only counts for its r-coloring, so ɪ͡ɚ is rhotic and t͡ɹ isn't.
-pub fn Sound.is_rhotic(self) -> Bool {
-  chart.rhotic.has(@letter) or @has_anywhere(diacritics.r_coloring)
-}
-
-// Whether a syllable can be sung on this sound. In a tied diphthong, only one half is a glide.
-pub fn Sound.is_syllabic(self) -> Bool {
-  if not @is_vowel() { return @marks.has(diacritics.syllabic) }
-  @tied_to is not none or not @marks.has(diacritics.non_syllabic)
-}
-
-pub Sound is Shown {
-  fn text(self) -> Text {
-    var symbol = if @tied_to is some(second) { "{@letter}{tie_bar}{second}" } else { "{@letter}" }
-
-    // Diacritics take no room, and have to come first to stay on the letter.
-    for mark in @marks.sorted_by(mark => unicode.char_width(mark)) { symbol.push_char(mark) }
-    symbol
-  }
 }

@@ -1,8 +1,7 @@
 // Describes each sound of a line in full.
-import ./chart { Articulation, Manner }
 import ./descriptions { Description, SoundClass, SyllablePart }
-import ./diacritics
-import ./ipa { Sound, Syllable, Word }
+import ./ipa { Syllable, Word }
+import ./sounds { Sound, classify }
 
 const edge = SoundClass { kind: :edge }
 
@@ -121,54 +120,4 @@ fn after_word(words: [Word], index: Int) -> SoundClass {
 fn syllable_part(sounds: [Sound], at: Int) -> SyllablePart {
   if sounds[at].is_vowel() or sounds[at].is_syllabic() { return :nucleus }
   if sounds[..at].any(sound => sound.is_syllabic()) { :coda } else { :onset }
-}
-
-fn classify(sound: Sound) -> SoundClass {
-  var class = SoundClass {
-    symbol: sound.text(),
-    letter: Sound { letter: sound.letter, tied_to: sound.tied_to }.text(),
-    is_voiced: is_voiced(sound),
-    is_rhotic: sound.is_rhotic(),
-    is_long: sound.marks.has(diacritics.long),
-    is_syllabic: sound.is_syllabic(),
-  }
-
-  match chart.letter(sound.letter) else panic("a sound's letter is on the chart") {
-    :vowel(height, backness) => {
-      class.kind = :vowel
-      class.height = height
-      class.backness = backness
-      class.is_rounded = chart.rounded.has(sound.letter)
-      class.is_tense = chart.tense.has(sound.letter)
-      class.is_diphthong = sound.tied_to is not none
-      class.is_nasal = sound.marks.has(diacritics.nasal)
-    }
-    :consonant(articulation, manner) => {
-      class.kind = :consonant
-      class.articulation = articulation_of(sound, articulation)
-      class.manner = if is_affricate(sound, manner) { :affricate } else { manner }
-      class.is_obstruent = manner.is_obstruent
-      class.is_palatalized = sound.marks.has(diacritics.palatalized)
-      class.is_aspirated = sound.marks.has(diacritics.aspirated)
-      class.is_nasal = manner == :nasal or sound.marks.has(diacritics.nasal)
-    }
-  }
-
-  class
-}
-
-fn is_voiced(sound: Sound) -> Bool {
-  if sound.marks.has(diacritics.voiceless) { return false }
-  sound.marks.has(diacritics.voiced) or not chart.voiceless.has(sound.letter)
-}
-
-// The dental mark brings in the teeth. A sound that's made with the lip still uses it.
-fn articulation_of(sound: Sound, unmarked: Articulation) -> Articulation {
-  if not sound.marks.has(diacritics.dental) { return unmarked }
-  if unmarked is :bilabial | :labiodental { :labiodental } else { :dental }
-}
-
-fn is_affricate(sound: Sound, first_half: Manner) -> Bool {
-  second = sound.tied_to else return false
-  first_half == :plosive and chart.letter(second) is some(:consonant(_, :fricative))
 }
