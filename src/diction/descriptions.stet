@@ -10,6 +10,11 @@ pub type Kind = vowel | consonant | edge
 pub type Stress = primary | secondary | unstressed
 pub type SyllablePart = onset | nucleus | coda
 
+// To add a quality:
+// - Give it a default of none here, and add it to `SoundClass.fits` and `SoundClass.shared_with`.
+// - Set it in `sounds.classify`, and add it to the expected classes in chart.tests.
+// - In misfits.stet, add it to `class_fits` and raise `class_width`. Just one more will fit.
+// - Notes store these, so raise `current_phonetics_version` and run `stet accept`.
 pub data SoundClass {
   symbol: Text? = none,
   letter: Text? = none,  // This is the symbol without its marks.
@@ -31,6 +36,8 @@ pub data SoundClass {
   is_syllabic: Bool? = none,
 }
 
+// A new field also goes in `fits`, `shared_with`, `surroundings.describe_word` and
+// `misfits.position_fits`, and is stored in notes as a new quality is.
 pub data Description {
   sound: SoundClass,
   preceded_by: SoundClass,

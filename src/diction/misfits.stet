@@ -4,6 +4,21 @@ import ./descriptions { Description, SoundClass, allows }
 // A set of a description's fields, with a bit for each.
 pub type Fields = u64
 
+// `SoundClass` has this many fields, and a description has three of those classes.
+const class_width = 18
+
+// A description has this many other fields, which give its sound's position and stress.
+const position_width = 7
+
+// From the lowest bit up come the position, the next sound, the previous one and the sound itself.
+const followed_by_shift = position_width
+const preceded_by_shift = followed_by_shift + class_width
+const sound_shift = preceded_by_shift + class_width
+
+// Only three bits are spare. That's room for one more field in `SoundClass`, or for three more of
+// the others. After that, `Fields` has to be wider.
+claim sound_shift + class_width <= 64
+
 pub fn is_within(part: Fields, whole: Fields) -> Bool { (part & ~whole) == 0 }
 
 // Returns the fields that the description would have to give up to take this place as an example.
@@ -38,10 +53,10 @@ proof fn within_both_ways(a: Fields, b: Fields) {
   claim (is_within(a, b) and is_within(b, a)) == (a == b)
 }
 
-type Part = Fields where it < 1 << 18
+type Part = Fields where it < 1 << class_width
 
 data Parts { sound: Part, preceded_by: Part, followed_by: Part, position: Part }
-  where position < 1 << 7
+  where position < 1 << position_width
 
 fn parts(wanted: Description, found: Description) -> Parts {
   Parts {
@@ -53,10 +68,13 @@ fn parts(wanted: Description, found: Description) -> Parts {
 }
 
 fn joined(split: Parts) -> Fields {
-  (split.sound << 43) | (split.preceded_by << 25) | (split.followed_by << 7) | split.position
+  (split.sound << sound_shift)
+    | (split.preceded_by << preceded_by_shift)
+    | (split.followed_by << followed_by_shift)
+    | split.position
 }
 
-fn class_fits(wanted: SoundClass, found: SoundClass) -> [Bool; 18] {
+fn class_fits(wanted: SoundClass, found: SoundClass) -> [Bool; class_width] {
   [
     allows(wanted.symbol, found.symbol),
     allows(wanted.letter, found.letter),
@@ -79,7 +97,7 @@ fn class_fits(wanted: SoundClass, found: SoundClass) -> [Bool; 18] {
   ]
 }
 
-fn position_fits(wanted: Description, found: Description) -> [Bool; 7] {
+fn position_fits(wanted: Description, found: Description) -> [Bool; position_width] {
   [
     allows(wanted.stress, found.stress),
     allows(wanted.is_stressed, found.is_stressed),
@@ -105,12 +123,14 @@ proof fn joining_keeps_order(a: Parts, b: Parts) {
       and is_within(a.position, b.position)) by bits
 }
 
-proof fn class_bits(a: [Bool; 18], b: [Bool; 18]) {
-  claim is_within(unmet(a), unmet(b)) == every bit in 0..18 { a[bit] or not b[bit] } by bits
+proof fn class_bits(a: [Bool; class_width], b: [Bool; class_width]) {
+  claim is_within(unmet(a), unmet(b))
+    == every bit in 0..class_width { a[bit] or not b[bit] } by bits
 }
 
-proof fn position_bits(a: [Bool; 7], b: [Bool; 7]) {
-  claim is_within(unmet(a), unmet(b)) == every bit in 0..7 { a[bit] or not b[bit] } by bits
+proof fn position_bits(a: [Bool; position_width], b: [Bool; position_width]) {
+  claim is_within(unmet(a), unmet(b))
+    == every bit in 0..position_width { a[bit] or not b[bit] } by bits
 }
 
 proof fn in_class(wanted: SoundClass, example: SoundClass, place: SoundClass) {
