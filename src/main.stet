@@ -6,7 +6,7 @@
 // - A request saves marks that clash. A note holds a `Reach`, which can't be made from those.
 // - An update loses a mark, or makes marks clash without the coach being told. The claims in
 //   state/update.stet and note.stet keep every mark and give the note its clashes, which she's
-//   shown.
+//   shown with it.
 // - A sound has two symbols, or a symbol is read back as another sound. That's only tested, in
 //   diction/sounds.tests.
 // - A note is left with no example, or changes its language. `Marks` can't be empty, the claims in

@@ -73,3 +73,17 @@ pub type State {
 pub State is store.Tables
 
 pub const database = saved_state.Database<State>.new()
+
+// The rules and the update have no caller, so they look inside rows through these two. Everything
+// else goes through access.stet.
+fn read_row<T>(stored: Private<T>, studio: Str) -> read T? {
+  from stored
+
+  stored.read(private_rows.read_as(studio))
+}
+
+fn open_row<T>(stored: Private<T>, studio: Str) -> read T {
+  from stored
+
+  read_row(stored, studio) else panic("a row is stored under its own studio")
+}

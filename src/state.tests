@@ -191,8 +191,8 @@ pub fn put_old_note(
   misread: fn(edit Place),
 ) {
   (studio, piece) = piece_key
-  sung = state.pieces.get(piece_key)?.read(private_rows.read_as(studio))?.lyrics
-    else panic("the piece is stored first")
+  stored = state.pieces.get(piece_key) else panic("the piece is stored first")
+  sung = open_row(stored, studio).lyrics
   places = (examples + exceptions).map(((word, sound)) => {
     var place = sung.place_at(Spot { piece, line: 1, word, sound }) else panic("that's in the line")
     misread(edit place)

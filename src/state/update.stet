@@ -31,12 +31,11 @@ fn State.reread_note(self, key: InStudio) -> Note? {
       and have_same_spots(updated.marks().exceptions, was.marks().exceptions)
   }
 
-  reader = private_rows.read_as(key.0)
   stored = try @notes.get(key)
-  note = stored.read(reader) else panic("a row is stored under its own studio")
+  note = open_row(stored, key.0)
   marks = Marks {
-    examples: note.marks().examples.map(place => @reread_place(reader, place)),
-    exceptions: note.marks().exceptions.map(place => @reread_place(reader, place)),
+    examples: note.marks().examples.map(place => @reread_place(key.0, place)),
+    exceptions: note.marks().exceptions.map(place => @reread_place(key.0, place)),
   }
 
   if marks == note.marks() { none } else { note.with_reading(marks) }
@@ -46,7 +45,8 @@ spec fn have_same_spots(now: [Place], before: [Place]) -> Bool {
   now.size == before.size and every at, place in now { place.spot == before[at].spot }
 }
 
-fn State.reread_place(self, reader: private_rows.Reader, place: Place) -> Place {
-  stored = @pieces.get((reader.owner, place.spot.piece))
-  stored?.read(reader)?.lyrics.place_at(place.spot) else panic("lyrics don't change under a mark")
+fn State.reread_place(self, studio: Str, place: Place) -> Place {
+  stored = @pieces.get((studio, place.spot.piece)) else panic("a marked piece can't be deleted")
+  open_row(stored, studio).lyrics.place_at(place.spot)
+    else panic("lyrics don't change under a mark")
 }
