@@ -12,8 +12,8 @@
 // - A note is left with no example, or changes its language. `Marks` can't be empty, the claims in
 //   routes/notes.stet keep the language, and `State.rules` refuses to save another.
 // - A matching place loses its note. The claims in diction/lyrics.stet, diction/travel.stet and
-//   routes/passages.stet follow each sound from its line to its page, and a cursor is refused once
-//   the pieces before it have moved, or its own piece's lyrics have changed.
+//   routes/passages/walk.stet follow each sound from its line to its page, and a cursor is refused
+//   once the pieces before it have moved, or its own piece's lyrics have changed.
 // - A note from an earlier release is served before it's read again. `main`'s claim rules that out.
 // - A piece on a program is left out of the practice order. `State.rules` refuses to save that.
 // - A third person reads a student's reply. The claims below, in access.stet and in privacy.stet

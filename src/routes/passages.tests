@@ -1,7 +1,10 @@
+import json
 import time
 import server/scenarios { Reply, day, wait }
-import /src/diction/lyrics { Spot }
+import /src/diction/lyrics { Ordinal, Spot }
+import /src/diction/travel { NotedPlace }
 import /src/scenes { Student, open_studio, piece_json, read_pages, spot, with_server }
+import ./passages/passage { NoteText, PerformanceView }
 
 with scenarios
 
