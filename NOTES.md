@@ -28,71 +28,68 @@
 17. An update never loses a note, a mark or a reply.
 
 ## Other rules
-- A member can have one studio, and can study in any number of other people's.
+
+### Studios
+- A member can have one studio, and can study in any number of other people's. A coach who closes
+  her account deletes her whole studio.
 - An empty `COACH_CODE` is too short, but an empty `HOSTS` is unset. `localhost` counts as a
-  loopback address. A server that has no code ignores one that's sent.
-- `not_approved` comes before `has_studio`. Wrong codes aren't counted or slowed.
+  loopback address. A server that has no code ignores one that's sent. Wrong codes aren't counted or
+  slowed, and `not_approved` comes before `has_studio`.
 - An invitation works once, for seven days. Deleting invitations withdraws all that are open.
-- Languages match only if their tags are equal, so `la`, `la-va` and `lat` are three languages.
-  Tags have to be in lower case.
-- A spot is one sound. Its surroundings stop at its word's edge, unless the coach links two words
-  with ‿.
-- Styles of transcription stay different, so nɪçt isn't ˈnɪçt, and aɪ, aɪ̯, a͡ɪ and a͡ɪ̯ all differ.
+
+### Lyrics
+- Language tags have to be in lower case, and match only if they're equal. So `la`, `la-va` and
+  `lat` are three languages.
 - A syllable with no stress mark is unstressed, even in a word of one syllable.
-- A tied vowel is a peak even if it has a glide's mark, as a͡ɪ̯ does.
-- A line that was stored with a forgotten dot, or with a consonant tied to a vowel after it, stays
-  readable and keeps its notes. Its piece can't be revised, even in its title, until that line is
-  corrected. A new line that has both faults is refused for its tie.
-- A tied sound takes its qualities from its first letter, except that a plosive tied to a fricative
-  is an affricate. A mark on either letter applies to the whole sound, even one that's built into
-  ɚ, ɝ or ɫ. It's shown built into the last letter that can take it, so ɪ˞͡ə is ɪ͡ɚ, and ə͡ɪ˞ is ɚ͡ɪ.
-  But ç is a letter of its own, so c͡ç isn't ç͡c.
+- IPA's two ways to write one sound are equal, and are shown as the first of each pair: y̯ and y̑, ŋ̩
+  and ŋ̍, ɡ̥ and ɡ̊, ɚ and ə˞, ɝ and ɜ˞, ɫ and l̴, t͡sʲ and tʲ͡sʲ.
+- A plosive tied to a fricative is an affricate. A tied vowel is a peak even if it has a glide's
+  mark, as a͡ɪ̯ does.
+- A mark on either letter of a tied sound applies to the whole sound, even one that's built into ɚ,
+  ɝ or ɫ. It's shown built into the last letter that can take it, so ɪ˞͡ə is ɪ͡ɚ, and ə͡ɪ˞ is ɚ͡ɪ. But
+  ç is a letter of its own, so c͡ç isn't ç͡c.
 - On a tied sound, the second half's tone letters follow the first's. Those that both end the first
   half and start the second count once, so a˧˥͡ɪ˥ and a˧˥͡ɪ˧˥ are a͡ɪ˧˥, but a˧˥͡ɪ˧ is a͡ɪ˧˥˧.
 - With the dental mark, a bilabial or labiodental consonant is labiodental, and any other is dental.
   The symbols m̪ and ɱ stay different.
-- IPA's two ways to write one sound are equal, and are shown as the first of each pair: y̯ and y̑, ŋ̩
-  and ŋ̍, ɡ̥ and ɡ̊, ɚ and ə˞, ɝ and ɜ˞, ɫ and l̴, t͡sʲ and tʲ͡sʲ.
-- A note whose marks clash shows them as they're now read. A request leaves them as they are if the
-  note ends up with the same examples and exceptions, in the same order. So it may mark a spot again
-  or unmark one that isn't marked, but moving a mark to the end of its list is a change.
-- A passage names each of its notes by just its id and text, so it has no `clashes`.
-- A mark that clashes is refused and not kept. The whole request is refused, and the note stays as
-  it was. So an exception where the note now appears always clashes, until an example is unmarked.
-- A mark in another language than the note's is refused with 422, even if it's an exception.
-- A note starts with the spot that it was posted on as its first example. Examples keep their order,
-  and added ones go last. Unmarking a spot that isn't marked does nothing.
-- A note that has no room for a mark still gets suggestions.
-- An empty `symbol` is a `bad_symbol`, and spaces around one are ignored. A caller who may not see
-  the note is told that first.
-- A draft counts toward a studio's notes, and its marks hold their lyrics as any note's do.
+- A line that has both a wrong tie and a forgotten dot is refused for its tie.
 - A piece can't be deleted while a note marks it, or revised so that a marked spot's number, word,
   sound, surroundings or language would change.
+
+### Notes
+- A note's first example is the spot that it was posted on. A revision unmarks first, and added
+  marks go last. Marking a spot again, or unmarking one that isn't marked, does nothing.
+- If any mark is refused, so is the whole request, and the note stays as it was. A mark in another
+  language gets 422, even if it's an exception. An exception where the note now appears always
+  clashes, until an example is unmarked.
+- A note whose marks clash shows them as they're now read. A request changes them unless it ends
+  with the same examples and exceptions in the same order, so moving one to the end is a change.
+- A note that has no room for a mark still gets suggestions. An empty `symbol` is a `bad_symbol`,
+  and spaces around one are ignored. A caller who may not see the note is told that first.
+
+### Repertoires and passages
 - Deleting a piece takes it out of every repertoire, and dropping one takes it off that student's
   programs. Scheduling a performance adds its pieces to the repertoire.
 - A performance is upcoming until it starts. Its pieces go in program order, and of two at the same
   time, the one that was scheduled first goes first. Other pieces follow in the order of adding.
-- A cursor for passages is refused if the pieces up to its own have changed or moved, or if its
-  own piece's lines or language differ from when it was made. It points at the next line to be
-  read, so after a page that ends a piece, revising that piece leaves it good.
-- A page of passages ends once it has reached 1 MB, whatever its `limit`.
+- A cursor for passages points at the next line to be read. It's refused if the pieces up to that
+  line's have changed or moved, or if that piece's lines or language have changed. That leaves a
+  gap in rule 9. Once the cursor has gone on to the next piece, revising an earlier one leaves it
+  good, so a passage that the revision adds is missed until the student starts again.
+
+### Replies
 - The coach can write in a student's replies, and either of the two can delete one. They're listed
-  newest first. A student can still reply to a note that no longer reaches their pieces.
-- While a note is a draft again, a student still gets their replies to it, with a null `note_text`.
-  The coach gets the text in either list.
-- A reply shows its note's text even if that note reaches none of the student's pieces. Rule 5 is
-  about passages.
-- A page of replies ends once the replies themselves take about 1 MB, whatever its `limit`. Their
-  `note_text` and `student_name` don't count toward that.
-- A reply to a draft is refused for that reason, even if its thread is full.
-- Replies are deleted with their note, or when their student leaves. A coach who closes her account
-  deletes her whole studio.
-- A write that's repeated with its `idempotency-key` gets its first response, so an author can get
-  their own reply back after it has been deleted. Its `note_text` is the wording that was published
-  when they posted it, even if the note has since been reworded, made a draft or deleted.
-- A studio can have 200 students, 200 open invitations, 1,000 pieces and 1,000 notes.
+  newest first, and are deleted with their note or when their student leaves.
+- A student can reply to a note that reaches none of their pieces. A reply to a draft is refused for
+  that reason, even if its thread is full.
+
+### Limits
+- A studio can have 200 students, 200 open invitations, 1,000 pieces and 1,000 notes, counting
+  drafts.
 - A piece can have 500 lines of 300 characters, and 5,000 sounds. A request can have 128 KiB.
 - A note can have 50 marks. A note or a reply can have 2,000 characters, and a title 200.
 - In each studio, a student can have 200 pieces, 50 performances of 50 pieces, and 1,000 replies, of
   which 50 can be to one note. Past performances and the coach's answers count until they're
   deleted.
+- Whatever its `limit`, a page of passages ends once it has reached 1 MB. A page of replies ends at
+  about 1 MB too, not counting their `note_text` and `student_name`.

@@ -8,7 +8,7 @@
 //   state/update.stet and note.stet keep every mark and give the note its clashes, which she's
 //   shown with it.
 // - A sound has two symbols, or a symbol is read back as another sound. That's only tested, in
-//   diction/sounds.tests.
+//   diction/sounds.tests. The old description of a note whose marks clash is the one exception.
 // - A note is left with no example, or changes its language. `Marks` can't be empty, the claims in
 //   routes/notes.stet keep the language, and `State.rules` refuses to save another.
 // - A matching place loses its note. The claims in diction/lyrics.stet, diction/travel.stet and
